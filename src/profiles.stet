@@ -1,0 +1,74 @@
+// Samples, and the profile that they're stitched into.
+import ./seawater { Decibars, Density, Meters, Pressure, Reading, Salinity, Temperature }
+
+pub data Sample { pressure: Pressure, temperature: Temperature, salinity: Salinity }
+
+pub table SampleError | message: Str {
+  not_three_values    | "expected pressure, temperature and salinity, with commas between them"
+  bad_pressure        | "the pressure isn't a number from -20 to 12000"
+  bad_temperature     | "the temperature isn't a number from -5 to 45"
+  bad_salinity        | "the salinity isn't a number from 0 to 50"
+}
+
+// Reads a line such as "10.5,18.2031,35.1200".
+pub fn Sample.parse(line: Str) -> Sample {
+  [pressure, temperature, salinity] = line.split(',').list() else fail SampleError.not_three_values
+  Sample {
+    pressure: parse_pressure(pressure) else fail SampleError.bad_pressure,
+    temperature: parse_temperature(temperature) else fail SampleError.bad_temperature,
+    salinity: parse_salinity(salinity) else fail SampleError.bad_salinity,
+  }
+}
+
+fn parse_pressure(text: Str) -> Pressure? { Pressure.of(try parse_rounded<Decibars>(text)) }
+fn parse_temperature(text: Str) -> Temperature? { Temperature.of(try parse_rounded<Reading>(text)) }
+fn parse_salinity(text: Str) -> Salinity? { Salinity.of(try parse_rounded<Reading>(text)) }
+
+// Software often prints more places than an instrument can measure, so those are rounded off.
+fn parse_rounded<D: Decimal>(text: Str) -> D? {
+  D.from_float(try text.trim().to_float(), :half_even)
+}
+
+pub fn Sample.depth(self) -> Meters { seawater.depth(@pressure) }
+pub fn Sample.density(self) -> Density { seawater.sigma_theta(@pressure, @temperature, @salinity) }
+
+// `left_out` counts the samples that had the same pressure as an earlier one.
+pub type Profile { pub readonly samples: List<Sample>, pub readonly left_out: Int }
+  claim @samples.size > 0
+  claim every i in 0..@samples.size {
+    every j in i + 1..@samples.size { @samples[i].pressure < @samples[j].pressure }
+  }
+
+// Puts the samples in order, and keeps the first that was sent at each pressure.
+pub fn stitch(sent: [Sample]) -> Profile? {
+  claim (result is none) == sent.is_empty()
+
+  // No sample is made up, and no pressure is lost.
+  claim if result is some(profile) {
+    every sample in profile.samples { sent.has(sample) }
+  }
+
+  claim if result is some(profile) {
+    every sample in sent {
+      profile.samples.any(kept => kept.pressure == sample.pressure)
+    }
+  }
+
+  if sent.is_empty() { return none }
+  var samples = sent.sorted_by(sample => sample.pressure.units)
+  samples.dedup_by(sample => sample.pressure.units)
+  Profile { left_out: sent.size - samples.size, samples }
+}
+
+pub fn Profile.top(self) -> Sample { @samples[0] }
+pub fn Profile.bottom(self) -> Sample { @samples[@samples.size - 1] }
+
+pub fn Profile.csv(self) -> Text {
+  var csv = "pressure_dbar,depth_m,temperature_c,salinity,sigma_theta_kg_m3\n"
+  for sample in @samples {
+    csv.add("{sample.pressure},{sample.depth()},{sample.temperature},{sample.salinity},")
+    csv.add("{sample.density()}\n")
+  }
+
+  csv
+}
