@@ -1,0 +1,61 @@
+// Finds the bottom of the mixed layer in a profile.
+import ./profiles { Profile, Sample }
+import ./seawater { Density, Meters, Pressure }
+
+pub type Threshold = Density where it > 0
+
+// The near-surface sample is the deepest one whose pressure is at most `near_surface`. That skips
+// the top few meters, which the ship stirs and the sun warms.
+pub data Criterion { threshold: Threshold, near_surface: Pressure }
+
+pub type MixedLayer =
+  | found(depth: Meters, reference: Sample)
+  | not_reached(reference: Sample)  // The cast ends before the water is dense enough.
+  | starts_too_deep
+
+spec fn is_reference(profile: Profile, criterion: Criterion, reference: Sample) -> Bool {
+  profile.samples.has(reference)
+    and reference.pressure <= criterion.near_surface
+    and every sample in profile.samples {
+      sample.pressure <= reference.pressure or sample.pressure > criterion.near_surface
+    }
+}
+
+spec fn is_past(sample: Sample, reference: Sample, criterion: Criterion) -> Bool {
+  sample.pressure > reference.pressure
+    and sample.density().units >= reference.density().units + criterion.threshold.units
+}
+
+pub fn find(profile: Profile, criterion: Criterion) -> MixedLayer {
+  claim match result {
+    :found(depth, reference) => is_reference(profile, criterion, reference)
+      and any base in profile.samples {
+        base.depth() == depth
+          and is_past(base, reference, criterion)
+          and every sample in profile.samples {
+            if sample.pressure < base.pressure { not is_past(sample, reference, criterion) }
+          }
+      }
+    :not_reached(reference) => is_reference(profile, criterion, reference)
+      and every sample in profile.samples { not is_past(sample, reference, criterion) }
+    :starts_too_deep => every sample in profile.samples { sample.pressure > criterion.near_surface }
+  }
+
+  // Whatever the criterion, nobody is given a depth that the instrument didn't pass through.
+  claim if result is :found(depth, _) { profile.top().depth() <= depth <= profile.bottom().depth() }
+
+  samples = profile.samples
+  at = samples.find_last_where(sample => sample.pressure <= criterion.near_surface)
+    else return :starts_too_deep
+  reference = samples[at]
+  surface_density = reference.density()
+  for i in at + 1..samples.size {
+    if samples[i].density() - surface_density >= criterion.threshold {
+      proof seawater.depth_grows_with_pressure(profile.top().pressure, samples[i].pressure)
+      proof seawater.depth_grows_with_pressure(samples[i].pressure, profile.bottom().pressure)
+      return :found(samples[i].depth(), reference)
+    }
+  }
+
+  :not_reached(reference)
+}

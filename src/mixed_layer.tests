@@ -1,0 +1,35 @@
+import ./profiles
+
+const usual = Criterion { threshold: 0.03, near_surface: 10 }
+
+fn profile_of(lines: Str) -> Profile {
+  profiles.stitch(lines.words().map(line => Sample.parse(line))) else panic("there are samples")
+}
+
+test "the first sample past the threshold counts, even if lighter water lies below it" {
+  expect find(profile_of("10,20,35 20,19.95,35 30,19.8,35 40,20,35 50,15,35"), usual)
+    == :found(29.741, Sample.parse("10,20,35"))
+}
+
+test "the warm skin above the near-surface sample is skipped" {
+  profile = profile_of("-0.2,25,0 1,22,35 9,20,35 11,20,35 100,15,35")
+  expect find(profile, usual) == :found(99.123, Sample.parse("9,20,35"))
+  expect find(profile, Criterion { ..usual, near_surface: 1 })
+    == :found(8.922, Sample.parse("1,22,35"))
+}
+
+test "a rise of exactly the threshold is enough" {
+  profile = profile_of("0,20,35 100,20,35.1")
+  rise = profile.bottom().density() - profile.top().density()
+  expect find(profile, Criterion { ..usual, threshold: rise }) is :found(99.123, _)
+  expect find(profile, Criterion { ..usual, threshold: rise + 0.0001 }) is :not_reached(_)
+}
+
+test "pressure alone doesn't end a mixed layer" {
+  expect find(profile_of("5,10,35 100,10.01,35 500,10.06,35"), usual) is :not_reached(_)
+}
+
+test "no depth is made up for a cast that's too short, or that starts too deep" {
+  expect find(profile_of("5,20,35"), usual) == :not_reached(Sample.parse("5,20,35"))
+  expect find(profile_of("10.001,20,35 100,10,35"), usual) == :starts_too_deep
+}
