@@ -1,0 +1,155 @@
+// Gathers the parts of one cast, and decides whether it can be processed.
+import ./parts { Ordinal, Part, Place }
+import ./profiles { Profile, Sample, SampleError }
+
+// `parts` has each different copy that passed its check, so a conflict is never settled by which
+// came first. `announced` is the largest total in any subject, even that of a damaged part.
+pub type Cast { pub readonly parts: Set<Part> = Set(), announced: Ordinal = 1 }
+
+pub fn Cast.new() -> Cast { Cast {} }
+
+// Returns false for an identical copy, which is dropped.
+pub fn Cast.add(edit self, part: Part) -> Bool {
+  claim result == not (old @parts).has(part)
+  claim every other: Part {
+    @parts.has(other) == (other == part or (old @parts).has(other))
+  }
+
+  @announce(part.place)
+  @parts.add(part)
+}
+
+pub fn Cast.announce(edit self, place: Place) {
+  claim identical(@parts, old @parts)
+
+  @announced = max(@announced, place.total)
+}
+
+// The totals that the parts give, of which there should be only one.
+pub fn Cast.totals(self) -> List<Int> {
+  Set.of(@parts.map(part => Int(part.place.total))).into_list().sorted()
+}
+
+// A damaged part's subject only counts until an intact part has come.
+pub fn Cast.total(self) -> Ordinal {
+  claim every part in @parts { part.place.total <= result }
+  claim @parts.is_empty() or any part in @parts { part.place.total == result }
+
+  @parts.map(part => part.place.total).max() else @announced
+}
+
+spec fn Cast.has_number(self, number: Int) -> Bool {
+  any part in @parts { part.place.number == number }
+}
+
+// Every part from 1 to n is present exactly once, and they all agree on n.
+spec fn Cast.is_complete(self) -> Bool {
+  (every part in @parts { part.place.total == @total() })
+    and (every number in 1..=@total() { @has_number(number) })
+    and every a in @parts {
+      every b in @parts { a == b or a.place.number != b.place.number }
+    }
+}
+
+fn Cast.parts_in_order(self) -> List<Part>? {
+  claim (result is not none) == @is_complete()
+  claim if result is some(ordered) {
+    ordered.size == @total()
+      and every i, part in ordered { part.place.number == i + 1 and @parts.has(part) }
+  }
+
+  total = @total()
+  var by_number = Map<Int, Part>()
+  for part in @parts {
+    invariant every number, kept in by_number {
+      kept.place.number == number and @parts.has(kept) and not _rest.has(kept)
+    }
+
+    invariant every seen in @parts {
+      _rest.has(seen) or (seen.place.total == total and by_number.get(seen.place.number) == seen)
+    }
+
+    if part.place.total != total or by_number.has(part.place.number) { return none }
+    by_number[part.place.number] = part
+  }
+
+  var ordered = List<Part>()
+  for i in 0..total {
+    invariant ordered.size == i
+    invariant every at, part in ordered { part.place.number == at + 1 and @parts.has(part) }
+    invariant every number in 1..=i { @has_number(number) }
+
+    ordered.push(try by_number.get(i + 1))
+  }
+
+  ordered
+}
+
+// Why a cast is held. `line` counts from the first sample of the part.
+pub type Hold = incomplete | bad_sample(part: Int, line: Int, error: SampleError) | no_samples
+
+pub fn Cast.profile(self) -> Profile fails Hold {
+  claim (fails Hold.incomplete) == not @is_complete()
+
+  // Nobody gets a profile from a cast that has a hole in it, or two versions of a part.
+  claim if succeeds {
+    every part in @parts {
+      every number in 1..=part.place.total { @has_number(number) } and every other in @parts {
+        if other.place.number == part.place.number { other.text == part.text }
+      }
+    }
+  }
+
+  ordered = @parts_in_order() else fail Hold.incomplete
+  var samples = List<Sample>()
+  for part in ordered {
+    for index, line in part.text.lines() {
+      sample = Sample.parse(line) catch e { fail Hold.bad_sample(part.place.number, index + 1, e) }
+      samples.push(sample)
+    }
+  }
+
+  profiles.stitch(samples) else fail Hold.no_samples
+}
+
+pub data Span { first: Int, last: Int }
+
+// These are spans, since a subject can announce more parts than any list could hold.
+pub fn Cast.missing(self) -> List<Span> {
+  claim every span in result { 1 <= span.first <= span.last <= @total() }
+  claim every number in 1..=@total() {
+    result.any(span => span.first <= number <= span.last) == not @has_number(number)
+  }
+
+  gaps(@numbers(), @total())
+}
+
+// Returns the numbers of the parts that came in more than one version.
+pub fn Cast.conflicting(self) -> List<Int> {
+  @numbers().chunks_by(number => number).filter(run => run.size > 1).map(run => run[0])
+}
+
+fn Cast.numbers(self) -> List<Int> { @parts.map(part => Int(part.place.number)).sorted() }
+
+fn gaps(numbers: [Int], total: Ordinal) -> List<Span> {
+  proved require numbers.is_sorted(), every number in numbers { 1 <= number <= total }
+  claim every span in result { 1 <= span.first <= span.last <= total }
+  claim every number in 1..=total {
+    result.any(span => span.first <= number <= span.last) == not numbers.has(number)
+  }
+
+  var spans = List<Span>(), previous = 0
+  for at, number in numbers {
+    invariant previous == if at == 0 { 0 } else { numbers[at - 1] }
+    invariant every span in spans { 1 <= span.first <= span.last < previous }
+    invariant every done in 1..=previous {
+      spans.any(span => span.first <= done <= span.last) == not numbers.has(done)
+    }
+
+    if number - previous > 1 { spans.push(Span { first: previous + 1, last: number - 1 }) }
+    previous = number
+  }
+
+  if previous < total { spans.push(Span { first: previous + 1, last: total }) }
+  spans
+}
