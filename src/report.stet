@@ -1,0 +1,79 @@
+// The words that the scientist reads.
+import json
+import ./casts { Cast, Hold, Span }
+import ./mail { CastNumber }
+import ./mailbox { Refusal }
+import ./mixed_layer { Criterion }
+import ./profiles { Profile }
+
+pub fn cast_line(number: CastNumber, cast: Cast, criterion: Criterion) -> Text {
+  profile = cast.profile() catch hold { return "cast {number}: held: {hold_reason(cast, hold)}\n" }
+  "cast {number}: {mixed_layer_text(profile, criterion)}; {extent(profile)}\n"
+}
+
+fn mixed_layer_text(profile: Profile, criterion: Criterion) -> Text {
+  rise = "+{criterion.threshold.text().without_trailing_zeros()} kg/m3"
+  match mixed_layer.find(profile, criterion) {
+    :found(depth, reference) => "mixed-layer depth {depth} m ({rise} from {reference.depth()} m)"
+    :not_reached(reference) => "no mixed-layer depth (never {rise} from {reference.depth()} m)"
+    :starts_too_deep => {
+      limit = criterion.near_surface.text().without_trailing_zeros()
+      "no mixed-layer depth (no sample in the top {limit} dbar)"
+    }
+  }
+}
+
+fn extent(profile: Profile) -> Text {
+  count = profile.samples.size.with_noun("sample", "samples")
+  text = "{count}, {profile.top().depth()} to {profile.bottom().depth()} m"
+  if profile.left_out == 0 { return text }
+  "{text}; {profile.left_out.with_commas()} left out for repeating a pressure"
+}
+
+fn hold_reason(cast: Cast, hold: Hold) -> Text {
+  match hold {
+    :incomplete => faults(cast).join("; ")
+    :bad_sample(part, line, error) => "part {part}, sample {line}: {error.message}"
+    :no_samples => "its parts have no samples"
+  }
+}
+
+fn faults(cast: Cast) -> List<Text> {
+  var faults = List<Text>()
+  missing = cast.missing()
+  if not missing.is_empty() {
+    faults.push("missing {part_list(missing)} of {cast.total()}")
+  }
+
+  conflicting = cast.conflicting().map(number => Span { first: number, last: number })
+  if not conflicting.is_empty() {
+    faults.push("conflicting copies of {part_list(conflicting)}")
+  }
+
+  totals = cast.totals().map(total => "{total}")
+  if totals.size > 1 {
+    faults.push("its parts disagree on the total ({totals.join(" or ")})")
+  }
+
+  faults
+}
+
+// Returns "part 2", or "parts 2, 4-6".
+fn part_list(spans: [Span]) -> Text {
+  if spans is [only] and only.first == only.last { return "part {only.first}" }
+  "parts {spans.map(span => span_text(span)).join(", ")}"
+}
+
+fn span_text(span: Span) -> Text {
+  if span.first == span.last { "{span.first}" } else { "{span.first}-{span.last}" }
+}
+
+pub fn refusal_line(refusal: Refusal) -> Text {
+  reason = match refusal.reason {
+    :damaged(label, damage) =>
+      "cast {label.cast} part {label.place.number} of {label.place.total}: {damage.message()}"
+    :unlabeled(subject) => "no clear \"cast C part K of N\" in the subject {json.quote(subject)}"
+  }
+
+  "message {refusal.message} refused: {reason}"
+}
