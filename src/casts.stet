@@ -1,10 +1,13 @@
 // Gathers the parts of one cast, and decides whether it can be processed.
+import json { Json }
 import ./parts { Ordinal, Part, Place }
 import ./profiles { Profile, Sample, SampleError }
 
 // `parts` has each different copy that passed its check, so a conflict is never settled by which
 // came first. `announced` is the largest total in any subject, even that of a damaged part.
 pub type Cast { pub readonly parts: Set<Part> = Set(), announced: Ordinal = 1 }
+
+pub Cast is Json
 
 pub fn Cast.new() -> Cast { Cast {} }
 
@@ -23,6 +26,15 @@ pub fn Cast.announce(edit self, place: Place) {
   claim identical(@parts, old @parts)
 
   @announced = max(@announced, place.total)
+}
+
+pub fn Cast.merge(edit self, other: Cast) {
+  claim every part: Part {
+    @parts.has(part) == ((old @parts).has(part) or other.parts.has(part))
+  }
+
+  @announced = max(@announced, other.announced)
+  @parts.add_all(other.parts)
 }
 
 // The totals that the parts give, of which there should be only one.

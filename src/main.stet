@@ -6,6 +6,7 @@ import ./mailbox
 import ./mixed_layer { Criterion, Threshold }
 import ./report
 import ./seawater { Pressure }
+import ./store { Store }
 
 // Reassembles the casts that a ship sent as emails, and finds their mixed-layer depths.
 data Options {
@@ -15,7 +16,7 @@ data Options {
 }
 
 type Command =
-  | read(mailbox: cli.FileOrDash)  // gather the parts in an mbox file
+  | read(folder: cli.File, mailbox: cli.FileOrDash)  // gather the parts in an mbox file
 
 Options is cli.Cli {
   threshold as "--threshold RISE", near_surface as "--near-surface DBAR", command as "COMMAND"
@@ -25,17 +26,36 @@ Options is cli.Cli {
 fn run(options: Options) -> Text {
   criterion = Criterion { threshold: options.threshold, near_surface: options.near_surface }
   match options.command {
-    :read(file) => read_mailbox(file.path(), criterion)
+    :read(folder, file) => read_mailbox(folder.path(), file.path(), criterion)
   }
 }
 
-fn read_mailbox(file: Path?, criterion: Criterion) -> Text {
+// Reports on the casts that the mailbox mentions, and on all that are held.
+fn read_mailbox(folder: Path, file: Path?, criterion: Criterion) -> Text {
   delivery = mailbox.read(file)
   for refusal in delivery.refusals { io.print_error(report.refusal_line(refusal)) }
-  delivery.casts.keys()
-    .sorted()
-    .map(number => report.cast_line(number, delivery.casts[number], criterion))
-    .join("")
+
+  io.make_folders(folder)
+  var store = Store.open(folder), new_parts = 0, lines = ""
+  for number in Set.of(delivery.casts.keys() + store.held_numbers()).into_list().sorted() {
+    var cast = store.cast(number)
+    if delivery.casts.get(number) is some(arrived) {
+      new_parts += arrived.parts.count(part => not cast.parts.has(part))
+      cast.merge(arrived)
+    }
+
+    was_finished = store.is_finished(number)
+    store.put(number, cast)
+    if was_finished and not store.is_finished(number) {
+      io.print_error(report.withdrawal_line(number))
+    }
+
+    lines.add(report.cast_line(number, cast, criterion))
+  }
+
+  store.commit()
+  io.print_error(report.summary_line(delivery, new_parts))
+  lines
 }
 
 fn main() -> u8 {

@@ -1,11 +1,11 @@
 // These tests run the real main on a simulated machine.
-import server/scenarios { CommandResult, run_command }
+import server/scenarios { CommandResult, read_file, run_command, write_file }
 import ./ship
 
 fn with_tool(scene: fn()) { scenarios.run(main, autostart: false, scene) }
 
 fn read(messages: [Text], options: Str = "") -> CommandResult {
-  run_command("read - {options}", input: messages.join(""))
+  run_command("read cruise - {options}", input: messages.join(""))
 }
 
 fn upper() -> Text { ship.part(7, 1, 2, "2,20,35 10,20,35") }
@@ -17,7 +17,10 @@ const finished = "cast 7: mixed-layer depth 29.741 m (+0.03 kg/m3 from 9.914 m);
 
 test "a cast is finished from parts that came out of order and twice" with scenarios {
   with_tool(() => {
-    expect read([lower(), ship.email("Menu", "Fish"), upper(), lower()]).stdout == finished
+    expect read([lower(), ship.email("Menu", "Fish"), upper(), lower()]) == CommandResult {
+      stdout: finished,
+      stderr: "4 messages: 2 new parts, 1 duplicate, 0 refused, 1 unrelated\n",
+    }
   })
 }
 
@@ -60,6 +63,7 @@ test "a damaged part is reported, and counts as missing" with scenarios {
       message 3 refused: cast 7 part 2 of 2: it has 1 line, but its header says 2
       message 4 refused: cast 8 part 1 of 2: no line begins with "# lines="
       message 5 refused: no clear "cast C part K of N" in the subject "Cast 8 part two"
+      5 messages: 1 new part, 0 duplicates, 4 refused, 0 unrelated
 
       """
   })
@@ -89,7 +93,53 @@ test "a mailbox may be empty, but has to be a mailbox" with scenarios {
   with_tool(() => {
     expect read([]).exit_code == 0
     expect read(["Dear all\n"]).exit_code == 2
-    expect run_command("read absent")
+    expect run_command("read cruise absent")
       == CommandResult { exit_code: 2, stderr: "casts: \"absent\": no such file or folder\n" }
+  })
+}
+
+test "a held cast is listed on every run, until its last part comes" with scenarios {
+  with_tool(() => {
+    held = "cast 7: held: missing part 1 of 2\n"
+    expect read([lower(), upper().replace("2,20", "3,20")]).stdout == held
+    expect read([]).stdout == held
+    expect read_file("cruise/profiles/7.csv") is none
+
+    expect read([upper()]).stdout == finished
+    expect read_file("cruise/profiles/7.csv")?.lines().size == 5
+    expect read([]).stdout == ""
+  })
+}
+
+test "a late duplicate or damaged copy leaves a finished cast alone" with scenarios {
+  with_tool(() => {
+    _ = read([upper(), lower()])
+    write_file("cruise/profiles/7.csv", "annotated")
+    expect read([lower(), ship.email("Cast 7 part 3 of 3", "Oops")]).stdout == finished
+    expect read_file("cruise/profiles/7.csv") == "annotated"
+  })
+}
+
+test "a late conflict holds a finished cast again" with scenarios {
+  with_tool(() => {
+    _ = read([upper(), lower()])
+    result = read([other_lower()])
+    expect result.stdout == "cast 7: held: conflicting copies of part 2\n"
+    expect result.stderr.starts_with("cast 7 was finished, but a new part conflicts with it")
+    expect read_file("cruise/profiles/7.csv") is none
+  })
+}
+
+test "a damaged pending file is neither used nor replaced" with scenarios {
+  with_tool(() => {
+    _ = read([lower()])
+    saved = read_file("cruise/pending.json") else panic("a cast is held")
+    for damaged in ["", saved[..saved.size / 2], saved.replace("19.8", "19.9")] {
+      write_file("cruise/pending.json", damaged)
+      result = read([upper()])
+      expect result.exit_code == 2 and result.stdout == ""
+      expect result.stderr.starts_with("casts: pending.json can't be read: ")
+      expect read_file("cruise/pending.json") == damaged
+    }
   })
 }

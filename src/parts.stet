@@ -1,5 +1,6 @@
 // One part of a cast, and the check of its chunk against the chunk's header.
 import crc
+import json { Json }
 
 pub type Ordinal = Int where it >= 1
 
@@ -12,6 +13,8 @@ pub data Header { lines: Int, crc32: u32 }
 pub type Part { pub readonly place: Place, pub readonly header: Header, pub readonly text: Text }
   claim @text.bytes.count(byte => byte == '\n') == @header.lines
   claim crc.crc32(0, @text) == @header.crc32
+
+pub Part is Json
 
 pub type Damage = no_chunk | bad_header | wrong_line_count(stated: Int, found: Int) | wrong_checksum
 

@@ -2,7 +2,7 @@
 import json
 import ./casts { Cast, Hold, Span }
 import ./mail { CastNumber }
-import ./mailbox { Refusal }
+import ./mailbox { Delivery, Refusal }
 import ./mixed_layer { Criterion }
 import ./profiles { Profile }
 
@@ -66,6 +66,20 @@ fn part_list(spans: [Span]) -> Text {
 
 fn span_text(span: Span) -> Text {
   if span.first == span.last { "{span.first}" } else { "{span.first}-{span.last}" }
+}
+
+pub fn summary_line(delivery: Delivery, new_parts: Int) -> Text {
+  counts = [
+    new_parts.with_noun("new part", "new parts"),
+    (delivery.intact_parts - new_parts).with_noun("duplicate", "duplicates"),
+    "{delivery.refusals.size.with_commas()} refused",
+    "{delivery.unrelated_messages.with_commas()} unrelated",
+  ]
+  "{delivery.messages.with_noun("message", "messages")}: {counts.join(", ")}"
+}
+
+pub fn withdrawal_line(number: CastNumber) -> Text {
+  "cast {number} was finished, but a new part conflicts with it, so its profile is removed"
 }
 
 pub fn refusal_line(refusal: Refusal) -> Text {

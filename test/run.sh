@@ -11,5 +11,5 @@ Subject: Cast 7 part 1 of 2
 10,19,35
 MAIL
 
-"$PROGRAM" read monday.mbox > out
+"$PROGRAM" read cruise monday.mbox > out
 echo 'cast 7: held: missing part 2 of 2' | diff - out

@@ -1,0 +1,96 @@
+// The cruise's folder, which carries casts from one run to the next.
+//
+//   pending.json    the parts of each held cast, and which casts are finished
+//   archive/7.json  the parts that cast 7 was finished from, to compare late copies with
+//   profiles/7.csv  the profile of cast 7
+//
+// A run saves pending.json last, and trusts a cast's archive only if that says it's finished. So a
+// run that's cut short loses nothing, and can be repeated.
+import io
+import json { Json }
+import ./casts { Cast }
+import ./mail { CastNumber }
+import ./profiles { Profile }
+
+type Entry = held(Cast) | finished
+data Pending { casts: Map<CastNumber, Entry> = Map() }
+Pending is Json { is_saved = true }
+
+data Archive { cast: Cast }
+Archive is Json { is_saved = true }
+
+pub data Unreadable { file: Text, reason: Text }
+
+Unreadable is Shown {
+  fn text(self) -> Text { "{@file} can't be read: {@reason}" }
+}
+
+// Other runs wait for as long as this is open.
+pub type Store { folder: Path, pending: Pending, lock: io.Lock }
+
+pub fn Store.open(folder: Path) -> Store {
+  lock = io.lock("{folder}/")
+  saved = io.read("{folder}/pending.json") catch io.Error { reason: :missing, .. } {
+    return Store { folder, pending: Pending {}, lock }
+  }
+
+  pending = json.decode_saved<Pending>(saved) catch e {
+    fail Unreadable { file: "pending.json", reason: "{e}" }
+  }
+
+  Store { folder, pending, lock }
+}
+
+pub fn Store.held_numbers(self) -> List<CastNumber> {
+  @pending.casts.filter_map((number, entry) => if entry is :held(_) { number } else { none })
+}
+
+pub fn Store.is_finished(self, number: CastNumber) -> Bool {
+  @pending.casts.get(number) is some(:finished)
+}
+
+// Returns all that has been read of a cast, which may be nothing.
+pub fn Store.cast(self, number: CastNumber) -> Cast {
+  entry = @pending.casts.get(number) else return Cast.new()
+  match entry {
+    :held(cast) => cast
+    :finished => @read_archive(number)
+  }
+}
+
+fn Store.read_archive(self, number: CastNumber) -> Cast {
+  archive = json.decode_saved<Archive>(io.read(@archive_path(number))) catch e {
+    fail Unreadable { file: "archive/{number}.json", reason: "{e}" }
+  }
+
+  archive.cast
+}
+
+// Finishes the cast if it can be processed, and otherwise holds it. This lasts only after `commit`.
+pub fn Store.put(edit self, number: CastNumber, cast: Cast) {
+  profile = cast.profile() catch _ { return @hold(number, cast) }
+  @finish(number, cast, profile)
+}
+
+fn Store.hold(edit self, number: CastNumber, cast: Cast) {
+  if @is_finished(number) { io.remove(@profile_path(number)) }
+  @pending.casts[number] = :held(cast)
+}
+
+fn Store.finish(edit self, number: CastNumber, cast: Cast, profile: Profile) {
+  // A cast that stays finished has the same parts as before, since any new one would conflict.
+  if @is_finished(number) and io.exists(@profile_path(number)) { return }
+
+  io.make_folders("{@folder}/archive")
+  io.save(@archive_path(number), json.pretty(json.encode(Archive { cast })))
+  io.make_folders("{@folder}/profiles")
+  io.save(@profile_path(number), profile.csv())
+  @pending.casts[number] = :finished
+}
+
+pub fn Store.commit(self) {
+  io.save("{@folder}/pending.json", json.pretty(json.encode(@pending)))
+}
+
+fn Store.archive_path(self, number: CastNumber) -> Path { "{@folder}/archive/{number}.json" }
+fn Store.profile_path(self, number: CastNumber) -> Path { "{@folder}/profiles/{number}.csv" }
