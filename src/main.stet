@@ -17,6 +17,7 @@ data Options {
 
 type Command =
   | read(folder: cli.File, mailbox: cli.FileOrDash)  // gather the parts in an mbox file
+  | status(folder: cli.File)                         // report on every cast, held or finished
 
 Options is cli.Cli {
   threshold as "--threshold RISE", near_surface as "--near-surface DBAR", command as "COMMAND"
@@ -27,6 +28,7 @@ fn run(options: Options) -> Text {
   criterion = Criterion { threshold: options.threshold, near_surface: options.near_surface }
   match options.command {
     :read(folder, file) => read_mailbox(folder.path(), file.path(), criterion)
+    :status(folder) => status(folder.path(), criterion)
   }
 }
 
@@ -56,6 +58,14 @@ fn read_mailbox(folder: Path, file: Path?, criterion: Criterion) -> Text {
   store.commit()
   io.print_error(report.summary_line(delivery, new_parts))
   lines
+}
+
+fn status(folder: Path, criterion: Criterion) -> Text {
+  store = Store.open(folder)
+  store.numbers()
+    .sorted()
+    .map(number => report.cast_line(number, store.cast(number), criterion))
+    .join("")
 }
 
 fn main() -> u8 {

@@ -143,3 +143,14 @@ test "a damaged pending file is neither used nor replaced" with scenarios {
     }
   })
 }
+
+test "status covers every cast, and can use another threshold" with scenarios {
+  with_tool(() => {
+    expect run_command("status cruise").exit_code == 2
+    _ = read([ship.part(10, 1, 2, "5,20,35"), upper(), lower()])
+    held = "cast 10: held: missing part 2 of 2\n"
+    expect run_command("status cruise") == CommandResult { stdout: finished + held }
+    expect run_command("status cruise --threshold 0.125").stdout
+      == "cast 7: mixed-layer depth 99.123 m (+0.125 kg/m3 from 9.914 m); {extent}\n{held}"
+  })
+}

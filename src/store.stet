@@ -41,6 +41,8 @@ pub fn Store.open(folder: Path) -> Store {
   Store { folder, pending, lock }
 }
 
+pub fn Store.numbers(self) -> List<CastNumber> { @pending.casts.keys() }
+
 pub fn Store.held_numbers(self) -> List<CastNumber> {
   @pending.casts.filter_map((number, entry) => if entry is :held(_) { number } else { none })
 }
