@@ -37,6 +37,17 @@ pub fn Cast.merge(edit self, other: Cast) {
   @parts.add_all(other.parts)
 }
 
+// Drops every copy of a part. Returns false if there was none.
+pub fn Cast.discard(edit self, number: Ordinal) -> Bool {
+  claim every part: Part {
+    @parts.has(part) == ((old @parts).has(part) and part.place.number != number)
+  }
+
+  had_part = @parts.any(part => part.place.number == number)
+  @parts.retain(part => part.place.number != number)
+  had_part
+}
+
 // The totals that the parts give, of which there should be only one.
 pub fn Cast.totals(self) -> List<Int> {
   Set.of(@parts.map(part => Int(part.place.total))).into_list().sorted()

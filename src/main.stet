@@ -1,9 +1,12 @@
 // The command line of `casts`.
 import cli
+import error
 import io
 import system
+import ./mail { CastNumber }
 import ./mailbox
 import ./mixed_layer { Criterion, Threshold }
+import ./parts { Ordinal }
 import ./report
 import ./seawater { Pressure }
 import ./store { Store }
@@ -18,6 +21,14 @@ data Options {
 type Command =
   | read(folder: cli.File, mailbox: cli.FileOrDash)  // gather the parts in an mbox file
   | status(folder: cli.File)                         // report on every cast, held or finished
+  // drop a held cast's parts, to end a conflict
+  | discard(folder: cli.File, cast: CastNumber, Discard)
+
+data Discard {
+  part: Ordinal?,  // drop only the copies of this part
+}
+
+Discard is cli.Cli { part as "--part K" }
 
 Options is cli.Cli {
   threshold as "--threshold RISE", near_surface as "--near-surface DBAR", command as "COMMAND"
@@ -29,6 +40,7 @@ fn run(options: Options) -> Text {
   match options.command {
     :read(folder, file) => read_mailbox(folder.path(), file.path(), criterion)
     :status(folder) => status(folder.path(), criterion)
+    :discard(folder, cast, only) => discard(folder.path(), cast, only.part, criterion)
   }
 }
 
@@ -66,6 +78,24 @@ fn status(folder: Path, criterion: Criterion) -> Text {
     .sorted()
     .map(number => report.cast_line(number, store.cast(number), criterion))
     .join("")
+}
+
+fn discard(folder: Path, number: CastNumber, part: Ordinal?, criterion: Criterion) -> Text {
+  var store = Store.open(folder)
+  if not store.held_numbers().has(number) { fail error.other("cast {number} isn't held") }
+
+  part_number = part else {
+    store.forget(number)
+    store.commit()
+    return "cast {number}: discarded\n"
+  }
+
+  // Without a stray part, the rest may be a whole cast.
+  var cast = store.cast(number)
+  if not cast.discard(part_number) { fail error.other("cast {number} has no part {part_number}") }
+  store.put(number, cast)
+  store.commit()
+  report.cast_line(number, cast, criterion)
 }
 
 fn main() -> u8 {

@@ -154,3 +154,32 @@ test "status covers every cast, and can use another threshold" with scenarios {
       == "cast 7: mixed-layer depth 99.123 m (+0.125 kg/m3 from 9.914 m); {extent}\n{held}"
   })
 }
+
+test "a conflict ends when its part is discarded and sent again" with scenarios {
+  with_tool(() => {
+    _ = read([upper(), lower(), other_lower()])
+    expect read([lower()]).stdout == "cast 7: held: conflicting copies of part 2\n"
+    expect run_command("discard cruise 7 --part 2").stdout == "cast 7: held: missing part 2 of 2\n"
+    expect read([lower()]).stdout == finished
+  })
+}
+
+test "discarding a stray part finishes the cast" with scenarios {
+  with_tool(() => {
+    _ = read([upper(), lower(), ship.part(7, 3, 3, "200,5,35")])
+    expect run_command("discard cruise 7 --part 3").stdout == finished
+    expect read_file("cruise/profiles/7.csv") is not none
+  })
+}
+
+test "only what's held can be discarded" with scenarios {
+  with_tool(() => {
+    _ = read([upper(), lower(), ship.part(8, 1, 2, "5,20,35")])
+    expect run_command("discard cruise 7")
+      == CommandResult { exit_code: 2, stderr: "casts: cast 7 isn't held\n" }
+    expect run_command("discard cruise 8 --part 2")
+      == CommandResult { exit_code: 2, stderr: "casts: cast 8 has no part 2\n" }
+    expect run_command("discard cruise 8").stdout == "cast 8: discarded\n"
+    expect run_command("status cruise").stdout == finished
+  })
+}

@@ -90,6 +90,8 @@ fn Store.finish(edit self, number: CastNumber, cast: Cast, profile: Profile) {
   @pending.casts[number] = :finished
 }
 
+pub fn Store.forget(edit self, number: CastNumber) { _ = @pending.casts.swap_remove(number) }
+
 pub fn Store.commit(self) {
   io.save("{@folder}/pending.json", json.pretty(json.encode(@pending)))
 }
