@@ -1,5 +1,7 @@
 // These tests run the real main on a simulated machine.
-import server/scenarios { CommandResult, read_file, run_command, write_file }
+import server/scenarios {
+  CommandResult, check_all_or_nothing, check_concurrent, read_file, run_command, write_file,
+}
 import ./ship
 
 fn with_tool(scene: fn()) { scenarios.run(main, autostart: false, scene) }
@@ -181,5 +183,96 @@ test "only what's held can be discarded" with scenarios {
       == CommandResult { exit_code: 2, stderr: "casts: cast 8 has no part 2\n" }
     expect run_command("discard cruise 8").stdout == "cast 8: discarded\n"
     expect run_command("status cruise").stdout == finished
+  })
+}
+
+// Cast 7 is finished, cast 8 lacks a part, and cast 9 has a stray one.
+fn with_cruise(scene: fn()) {
+  with_tool(() => {
+    stray = [ship.part(9, 1, 1, "5,20,35"), ship.part(9, 2, 2, "6,20,35")]
+    _ = read([upper(), lower(), ship.part(8, 1, 2, "5,20,35")] + stray)
+    write_file("finishing", ship.part(8, 2, 2, "50,15,35") + ship.part(10, 1, 3, "5,20,35"))
+    write_file("conflicting", other_lower() + ship.part(8, 2, 2, "50,16,35"))
+    scene()
+  })
+}
+
+table Invocation | arguments: Str {
+  finishing      | "read cruise finishing"
+  conflicting    | "read cruise conflicting"
+  discard_part   | "discard cruise 9 --part 2"
+  discard_cast   | "discard cruise 8"
+  status         | "status cruise"
+}
+
+test "two runs at once act as if one ran after the other" (first: Invocation, second: Invocation)
+    with scenarios {
+  with_cruise(() => check_concurrent(first.arguments, second.arguments))
+}
+
+test "a crash or a failing disk loses no part" with scenarios {
+  set_time_limit(120s)
+  run = each(Invocation.finishing, :conflicting, :discard_part, :discard_cast)
+  with_cruise(() => check_all_or_nothing(run.arguments, reads: ["status cruise"]))
+}
+
+// A small world, in which duplicates, conflicts and whole casts are all common.
+table Sent     | number: Int | total: Int | samples: Str {
+  top          | 1           | 2          | "2,20,35 10,20,35"
+  bottom       | 2           | 2          | "30,19.8,35 100,15,35"
+  other_bottom | 2           | 2          | "100,15,35"
+  stray        | 3           | 3          | "200,5,35"
+}
+
+type Fate = intact | garbled | last_of_the_day
+type Sending { is_second_cast: Bool, sent: Sent, fate: Fate }
+type Sendings = List<Sending> where it.size <= 12
+
+// What the spec says of a cast, given every intact part that has come.
+fn expected_line(cast: Int, came: [Sent], largest_total: Int) -> Text {
+  total = if came.is_empty() { largest_total } else if came.has(:stray) { 3 } else { 2 }
+  missing = [1, 2, 3].filter(k => k <= total and not came.any(sent => sent.number == k))
+  var faults = List<Text>()
+  match missing[..] {
+    [] => {}
+    [k] => faults.push("missing part {k} of {total}")
+    else => faults.push("missing parts 1-{missing.size} of {total}")
+  }
+
+  if came.has(:bottom) and came.has(:other_bottom) { faults.push("conflicting copies of part 2") }
+  if came.has(:stray) and came.any(sent => sent != :stray) {
+    faults.push("its parts disagree on the total (2 or 3)")
+  }
+
+  if not faults.is_empty() { return "cast {cast}: held: {faults.join("; ")}\n" }
+  (depth, count) = if came.has(:bottom) { ("29.741", 4) } else { ("99.123", 3) }
+  "cast {cast}: mixed-layer depth {depth} m (+0.03 kg/m3 from 9.914 m); "
+    + "{count} samples, 1.982 to 99.123 m\n"
+}
+
+test "the outcome depends only on which parts came, and not on when" (sendings: Sendings)
+    with scenarios {
+  set_time_limit(120s)
+  with_tool(() => {
+    var today = List<Text>()
+    for Sending { is_second_cast, sent, fate } in sendings {
+      message = ship.part(if is_second_cast { 2 } else { 1 }, sent.number, sent.total, sent.samples)
+      today.push(if fate == :garbled { message.replace(",35\n", ",36\n") } else { message })
+      if fate == :last_of_the_day { expect read(replace(edit today, [])).exit_code == 0 }
+    }
+
+    expect read(today).exit_code == 0
+
+    var expected = ""
+    for cast in 1..=2 {
+      own = sendings.filter(sending => sending.is_second_cast == (cast == 2))
+      largest_total = own.map(sending => sending.sent.total).max() else continue
+      came = own.filter(sending => sending.fate != :garbled).map(sending => sending.sent)
+      line = expected_line(cast, came, largest_total)
+      expected.add(line)
+      expect (read_file("cruise/profiles/{cast}.csv") is none) == line.contains("held")
+    }
+
+    expect run_command("status cruise").stdout == expected
   })
 }
