@@ -22,3 +22,19 @@
 5. The mixed-layer depth is the first depth past the threshold, and lies within the measured range.
 6. A part that was read is never lost, unless I discard it. The order of the mail, and how it's
    split between days, make no difference.
+
+## Other rules
+- A damaged copy isn't a conflict. It's reported once and counts as missing, and its subject's total
+  is used only while the cast has no intact part.
+- Intact parts that disagree on the total hold the cast.
+- Each chunk in a message counts as a copy of the part that its subject names. HTML and attached
+  emails aren't searched.
+- A subject that names two casts or two parts is refused. Cast 042 is cast 42.
+- A whole cast is still held if it has no samples, or a line that isn't a measurement: -20 to
+  12000 dbar, -5 to 45 °C and a salinity of 0 to 50. A corrected part conflicts with the bad one, so
+  discard that first.
+- Pressure is rounded to 3 places, and temperature, salinity and density to 4. Pressures that are
+  then equal count as repeated.
+- A late duplicate leaves a finished cast's profile as it is, or writes it again if it's gone.
+- A discarded part comes back if its mailbox is read again.
+- A pending or archive file that can't be read stops the run, and is left as it is.
