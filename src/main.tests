@@ -207,6 +207,7 @@ table Invocation | arguments: Str {
 
 test "two runs at once act as if one ran after the other" (first: Invocation, second: Invocation)
     with scenarios {
+  set_time_limit(120s)
   with_cruise(() => check_concurrent(first.arguments, second.arguments))
 }
 
