@@ -66,12 +66,18 @@ spec fn Cast.has_number(self, number: Int) -> Bool {
 }
 
 // Every part from 1 to n is present exactly once, and they all agree on n.
-spec fn Cast.is_complete(self) -> Bool {
+pub spec fn Cast.is_complete(self) -> Bool {
   (every part in @parts { part.place.total == @total() })
     and (every number in 1..=@total() { @has_number(number) })
     and every a in @parts {
       every b in @parts { a == b or a.place.number != b.place.number }
     }
+}
+
+pub fn Cast.is_whole(self) -> Bool {
+  claim result == @is_complete()
+
+  @parts_in_order() is not none
 }
 
 fn Cast.parts_in_order(self) -> List<Part>? {

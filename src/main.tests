@@ -1,6 +1,7 @@
 // These tests run the real main on a simulated machine.
 import server/scenarios {
-  CommandResult, check_all_or_nothing, check_concurrent, read_file, run_command, write_file,
+  CommandResult, check_all_or_nothing, check_concurrent, read_file, remove_file, run_command,
+  write_file,
 }
 import ./ship
 
@@ -9,6 +10,8 @@ fn with_tool(scene: fn()) { scenarios.run(main, autostart: false, scene) }
 fn read(messages: [Text], options: Str = "") -> CommandResult {
   run_command("read cruise - {options}", input: messages.join(""))
 }
+
+fn saved_file(name: Str) -> Text { read_file("cruise/{name}") else panic("the file was saved") }
 
 fn upper() -> Text { ship.part(7, 1, 2, "2,20,35 10,20,35") }
 fn lower() -> Text { ship.part(7, 2, 2, "30,19.8,35 100,15,35") }
@@ -122,6 +125,16 @@ test "a late duplicate or damaged copy leaves a finished cast alone" with scenar
   })
 }
 
+test "a late duplicate writes a deleted profile again" with scenarios {
+  with_tool(() => {
+    _ = read([upper(), lower()])
+    profile = saved_file("profiles/7.csv")
+    remove_file("cruise/profiles/7.csv")
+    expect read([lower()]).stdout == finished
+    expect read_file("cruise/profiles/7.csv") == profile
+  })
+}
+
 test "a late conflict holds a finished cast again" with scenarios {
   with_tool(() => {
     _ = read([upper(), lower()])
@@ -142,6 +155,48 @@ test "a damaged pending file is neither used nor replaced" with scenarios {
       expect result.exit_code == 2 and result.stdout == ""
       expect result.stderr.starts_with("casts: pending.json can't be read: ")
       expect read_file("cruise/pending.json") == damaged
+    }
+  })
+}
+
+// Expects every command that needs cast 7's archive to stop, and to change none of its files.
+fn expect_unreadable_archive() {
+  files = ["cruise/pending.json", "cruise/archive/7.json", "cruise/profiles/7.csv"]
+  contents = files.map(file => read_file(file))
+  for result in [read([lower()]), read([other_lower()]), run_command("status cruise")] {
+    expect result.exit_code == 2 and result.stdout == ""
+    expect result.stderr.starts_with("casts: archive/7.json can't be read: ")
+  }
+
+  expect files.map(file => read_file(file)) == contents
+}
+
+test "a damaged or missing archive is neither used nor replaced" with scenarios {
+  with_tool(() => {
+    _ = read([upper(), lower()])
+    saved = saved_file("archive/7.json")
+    for damaged in ["", saved[..saved.size / 2], saved.replace("19.8", "19.9")] {
+      write_file("cruise/archive/7.json", damaged)
+      expect_unreadable_archive()
+    }
+
+    remove_file("cruise/archive/7.json")
+    expect_unreadable_archive()
+    expect read([ship.part(8, 1, 2, "5,20,35")]).stdout == "cast 8: held: missing part 2 of 2\n"
+
+    write_file("cruise/archive/7.json", saved)
+    expect read([lower()]).stdout == "{finished}cast 8: held: missing part 2 of 2\n"
+  })
+}
+
+test "an archive is damaged if it isn't a whole cast, even with good checksums" with scenarios {
+  with_tool(() => {
+    _ = read([upper(), lower()])
+    saved = saved_file("archive/7.json")
+    renumbered = saved.replace(`"number": 2`, `"number": 1`)
+    for damaged in [`{"cast": {}}`, renumbered, saved.replace(`"total": 2`, `"total": 3`)] {
+      write_file("cruise/archive/7.json", damaged)
+      expect_unreadable_archive()
     }
   })
 }

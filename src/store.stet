@@ -61,8 +61,15 @@ pub fn Store.cast(self, number: CastNumber) -> Cast {
 }
 
 fn Store.read_archive(self, number: CastNumber) -> Cast {
+  claim if succeeds { result.is_complete() }
+
+  file = "archive/{number}.json"
   archive = json.decode_saved<Archive>(io.read(@archive_path(number))) catch e {
-    fail Unreadable { file: "archive/{number}.json", reason: "{e}" }
+    fail Unreadable { file, reason: "{e}" }
+  }
+
+  if not archive.cast.is_whole() {
+    fail Unreadable { file, reason: "its parts aren't a whole cast" }
   }
 
   archive.cast
