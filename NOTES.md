@@ -38,4 +38,5 @@
 - A late duplicate leaves a finished cast's profile as it is, or writes it again if it's gone.
 - A discarded part comes back if its mailbox is read again.
 - A pending or archive file that can't be read stops the run, and is left as it is. So does a finished
-  cast's archive that's missing, or isn't a whole cast.
+  cast's archive that's missing, isn't a whole cast, or has another cast's number. An older archive
+  that has no number is taken to be the cast that its name says.

@@ -201,6 +201,26 @@ test "an archive is damaged if it isn't a whole cast, even with good checksums" 
   })
 }
 
+test "another cast's archive isn't taken for this one's" with scenarios {
+  with_tool(() => {
+    _ = read([upper(), lower(), ship.part(8, 1, 1, "5,20,35 50,15,35")])
+    write_file("cruise/archive/7.json", saved_file("archive/8.json"))
+    expect_unreadable_archive()
+    expect run_command("status cruise").stderr
+      == "casts: archive/7.json can't be read: it's the archive of cast 8\n"
+  })
+}
+
+test "an archive from before numbers were saved is still read" with scenarios {
+  with_tool(() => {
+    _ = read([upper(), lower()])
+    saved = saved_file("archive/7.json")
+    expect saved.contains(`"number": 7,`)
+    write_file("cruise/archive/7.json", saved.replace(`"number": 7,`, ""))
+    expect run_command("status cruise") == CommandResult { stdout: finished }
+  })
+}
+
 test "status covers every cast, and can use another threshold" with scenarios {
   with_tool(() => {
     expect run_command("status cruise").exit_code == 2

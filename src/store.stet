@@ -16,7 +16,8 @@ type Entry = held(Cast) | finished
 data Pending { casts: Map<CastNumber, Entry> = Map() }
 Pending is Json { is_saved = true }
 
-data Archive { cast: Cast }
+// `number` is none in an archive from before numbers were saved.
+data Archive { number: CastNumber? = none, cast: Cast }
 Archive is Json { is_saved = true }
 
 pub data Unreadable { file: Text, reason: Text }
@@ -68,6 +69,10 @@ fn Store.read_archive(self, number: CastNumber) -> Cast {
     fail Unreadable { file, reason: "{e}" }
   }
 
+  if archive.number is some(other) and other != number {
+    fail Unreadable { file, reason: "it's the archive of cast {other}" }
+  }
+
   if not archive.cast.is_whole() {
     fail Unreadable { file, reason: "its parts aren't a whole cast" }
   }
@@ -91,7 +96,7 @@ fn Store.finish(edit self, number: CastNumber, cast: Cast, profile: Profile) {
   if @is_finished(number) and io.exists(@profile_path(number)) { return }
 
   io.make_folders("{@folder}/archive")
-  io.save(@archive_path(number), json.pretty(json.encode(Archive { cast })))
+  io.save(@archive_path(number), json.pretty(json.encode(Archive { number, cast })))
   io.make_folders("{@folder}/profiles")
   io.save(@profile_path(number), profile.csv())
   @pending.casts[number] = :finished
