@@ -16,7 +16,7 @@
 ## Rules that must always hold
 1. A cast is processed only when every part from 1 to n is there exactly once, with the right line
    count and checksum.
-2. Any other cast is held, and exactly its missing parts are listed.
+2. Any other cast is held, has no profile, and exactly its missing parts are listed.
 3. A second copy of a part changes nothing if it's identical, and holds the cast if it isn't.
 4. A profile has only samples that the ship sent, in strictly increasing pressure.
 5. The mixed-layer depth is the first depth past the threshold, and lies within the measured range.
@@ -36,6 +36,8 @@
 - Pressure is rounded to 3 places, and temperature, salinity and density to 4. Pressures that are
   then equal count as repeated.
 - A late duplicate leaves a finished cast's profile as it is, or writes it again if it's gone.
+- A run that's cut short may leave the profile of a cast that's still held. The next `read` or
+  `discard` removes it.
 - A discarded part comes back if its mailbox is read again.
 - A pending or archive file that can't be read stops the run, and is left as it is. So does a finished
   cast's archive that's missing, isn't a whole cast, or has another cast's number. An older archive

@@ -50,26 +50,29 @@ fn read_mailbox(folder: Path, file: Path?, criterion: Criterion) -> Text {
   for refusal in delivery.refusals { io.print_error(report.refusal_line(refusal)) }
 
   io.make_folders(folder)
-  var store = Store.open(folder), new_parts = 0, lines = ""
-  for number in Set.of(delivery.casts.keys() + store.held_numbers()).into_list().sorted() {
+  var store = Store.open(folder), new_parts = 0, lines = Map<CastNumber, Text>()
+  numbers = Set.of(delivery.casts.keys() + store.held_numbers()).into_list().sorted()
+  finished = numbers.filter(number => store.is_finished(number))
+
+  // The finished casts go first, so that a damaged archive stops the run before it finishes others.
+  for number in finished + numbers.filter(number => not store.is_finished(number)) {
     var cast = store.cast(number)
     if delivery.casts.get(number) is some(arrived) {
       new_parts += arrived.parts.count(part => not cast.parts.has(part))
       cast.merge(arrived)
     }
 
-    was_finished = store.is_finished(number)
     store.put(number, cast)
-    if was_finished and not store.is_finished(number) {
-      io.print_error(report.withdrawal_line(number))
-    }
-
-    lines.add(report.cast_line(number, cast, criterion))
+    lines[number] = report.cast_line(number, cast, criterion)
   }
 
   store.commit()
+  for number in finished {
+    if not store.is_finished(number) { io.print_error(report.withdrawal_line(number)) }
+  }
+
   io.print_error(report.summary_line(delivery, new_parts))
-  lines
+  numbers.map(number => lines[number]).join("")
 }
 
 fn status(folder: Path, criterion: Criterion) -> Text {

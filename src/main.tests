@@ -1,7 +1,7 @@
 // These tests run the real main on a simulated machine.
 import server/scenarios {
-  CommandResult, check_all_or_nothing, check_concurrent, read_file, remove_file, run_command,
-  write_file,
+  CommandResult, check_all_or_nothing, check_concurrent, power_loss, read_file, remove_file,
+  run_command, write_file,
 }
 import ./ship
 
@@ -221,6 +221,21 @@ test "an archive from before numbers were saved is still read" with scenarios {
   })
 }
 
+test "a run that stops at a damaged archive finishes no other cast" with scenarios {
+  with_tool(() => {
+    _ = read([ship.part(1, 1, 2, "5,20,35"), upper(), lower()])
+    saved = saved_file("archive/7.json")
+    write_file("cruise/archive/7.json", "damaged")
+    expect read([ship.part(1, 2, 2, "50,15,35"), lower()]).exit_code == 2
+    expect read_file("cruise/profiles/1.csv") is none
+
+    write_file("cruise/archive/7.json", saved)
+    expect read([ship.part(1, 1, 2, "6,20,35"), lower()]).stdout
+      == "cast 1: held: missing part 2 of 2; conflicting copies of part 1\n{finished}"
+    expect read_file("cruise/profiles/1.csv") is none
+  })
+}
+
 test "status covers every cast, and can use another threshold" with scenarios {
   with_tool(() => {
     expect run_command("status cruise").exit_code == 2
@@ -290,6 +305,30 @@ test "a crash or a failing disk loses no part" with scenarios {
   set_time_limit(120s)
   run = each(Invocation.finishing, :conflicting, :discard_part, :discard_cast)
   with_cruise(() => check_all_or_nothing(run.arguments, reads: ["status cruise"]))
+}
+
+test "after a crash, the next run leaves no profile of a held or discarded cast" with scenarios {
+  set_time_limit(120s)
+  cut_short = each(Invocation.finishing, :discard_part)
+  next = each("read cruise other", "discard cruise 8", "discard cruise 9")
+  with_cruise(() => {
+    write_file("other", ship.part(8, 1, 2, "6,20,35"))
+    simulate(() => { _ = run_command(cut_short.arguments) })
+
+    // A cast can't be discarded if the first run did finish it.
+    result = run_command(next)
+    expect result.exit_code == 0 or result.stderr.ends_with(" isn't held\n")
+    power_loss()
+
+    status = run_command("status cruise").stdout
+    for cast in 7..=10 {
+      is_finished = status.lines().any(line => {
+        line.starts_with("cast {cast}: ") and not line.contains("held")
+      })
+
+      expect (read_file("cruise/profiles/{cast}.csv") is not none) == is_finished
+    }
+  })
 }
 
 // A small world, in which duplicates, conflicts and whole casts are all common.

@@ -5,7 +5,8 @@
 //   profiles/7.csv  the profile of cast 7
 //
 // A run saves pending.json last, and trusts a cast's archive only if that says it's finished. So a
-// run that's cut short loses nothing, and can be repeated.
+// run that's cut short loses nothing, and can be repeated. It may leave the profile of a cast
+// that's still held, which the next commit removes.
 import io
 import json { Json }
 import ./casts { Cast }
@@ -31,6 +32,7 @@ pub type Store { folder: Path, pending: Pending, lock: io.Lock }
 
 pub fn Store.open(folder: Path) -> Store {
   lock = io.lock("{folder}/")
+  io.sync(folder)  // A run that was cut short may have saved pending.json, but not durably.
   saved = io.read("{folder}/pending.json") catch io.Error { reason: :missing, .. } {
     return Store { folder, pending: Pending {}, lock }
   }
@@ -82,13 +84,12 @@ fn Store.read_archive(self, number: CastNumber) -> Cast {
 
 // Finishes the cast if it can be processed, and otherwise holds it. This lasts only after `commit`.
 pub fn Store.put(edit self, number: CastNumber, cast: Cast) {
-  profile = cast.profile() catch _ { return @hold(number, cast) }
-  @finish(number, cast, profile)
-}
+  profile = cast.profile() catch _ {
+    @pending.casts[number] = :held(cast)
+    return
+  }
 
-fn Store.hold(edit self, number: CastNumber, cast: Cast) {
-  if @is_finished(number) { io.remove(@profile_path(number)) }
-  @pending.casts[number] = :held(cast)
+  @finish(number, cast, profile)
 }
 
 fn Store.finish(edit self, number: CastNumber, cast: Cast, profile: Profile) {
@@ -102,9 +103,14 @@ fn Store.finish(edit self, number: CastNumber, cast: Cast, profile: Profile) {
   @pending.casts[number] = :finished
 }
 
-pub fn Store.forget(edit self, number: CastNumber) { _ = @pending.casts.swap_remove(number) }
+pub fn Store.forget(edit self, number: CastNumber) {
+  io.remove(@profile_path(number))
+  _ = @pending.casts.swap_remove(number)
+}
 
 pub fn Store.commit(self) {
+  for number in @held_numbers() { io.remove(@profile_path(number), durable: false) }
+  io.sync("{@folder}/profiles")
   io.save("{@folder}/pending.json", json.pretty(json.encode(@pending)))
 }
 
