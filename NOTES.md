@@ -38,7 +38,8 @@
 - A late duplicate leaves a finished cast's profile as it is, or writes it again if it's gone.
 - A run that's cut short may leave the profile of a cast that's still held. The next `read` or
   `discard` removes it.
-- A discarded part comes back if its mailbox is read again.
+- A discarded part comes back if its mailbox is read again. A cast whose parts were all discarded one
+  by one is still held, with the largest total that its subjects gave.
 - A pending or archive file that can't be read stops the run, and is left as it is. So does a finished
   cast's archive that's missing, isn't a whole cast, or has another cast's number. An older archive
   that has no number is taken to be the cast that its name says.

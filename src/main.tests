@@ -391,3 +391,75 @@ test "the outcome depends only on which parts came, and not on when" (sendings: 
     expect run_command("status cruise").stdout == expected
   })
 }
+
+type Number = Int where 1 <= it <= 2
+type PartNumber = Int where 1 <= it <= 3
+
+type Step =
+  | receive(cast: Number, sent: Sent)
+  | receive_whole(cast: Number)
+  | receive_garbled(cast: Number, sent: Sent)
+  | discard_part(cast: Number, part: PartNumber)
+  | discard_cast(cast: Number)
+
+type Steps = List<Step> where it.size <= 10
+
+// The intact parts of a cast that haven't been discarded, and the largest total in its subjects.
+data Kept { came: List<Sent> = [], largest_total: Int = 0 }
+
+fn Kept.line(self, cast: Int) -> Text {
+  if @largest_total == 0 { "" } else { expected_line(cast, @came, @largest_total) }
+}
+
+fn Kept.is_held(self) -> Bool { @line(1).contains("held") }
+
+// The pressures in its profile, if it has one.
+fn Kept.pressures(self) -> Text? {
+  if @largest_total == 0 or @is_held() { return none }
+  if @came.has(:bottom) { "2.000 10.000 30.000 100.000" } else { "2.000 10.000 100.000" }
+}
+
+fn Kept.receive(edit self, cast: Int, parts: [Sent], is_garbled: Bool = false) {
+  messages = parts.map(sent => ship.part(cast, sent.number, sent.total, sent.samples))
+  arrived = if is_garbled { messages.map(text => text.replace(",35\n", ",36\n")) } else { messages }
+  if not is_garbled { @came.extend(parts) }
+  for sent in parts { @largest_total = max(@largest_total, sent.total) }
+  expect read(arrived).stdout.contains(@line(cast))
+}
+
+fn Kept.discard_part(edit self, cast: Int, part: Int) {
+  is_allowed = @is_held() and @came.any(sent => sent.number == part)
+  if is_allowed { @came.retain(sent => sent.number != part) }
+  result = run_command("discard cruise {cast} --part {part}")
+  expect (result.exit_code, result.stdout) == if is_allowed { (0, @line(cast)) } else { (2, "") }
+}
+
+fn Kept.discard_cast(edit self, cast: Int) {
+  expect run_command("discard cruise {cast}").exit_code == if @is_held() { 0 } else { 2 }
+  if @is_held() { self = Kept {} }
+}
+
+fn saved_pressures(cast: Int) -> Text? {
+  csv = try read_file("cruise/profiles/{cast}.csv")
+  csv.lines()[1..].map(row => row.cut(',').0).join(" ")
+}
+
+test "every part counts until it's discarded, and no longer" (steps: Steps) with scenarios {
+  set_time_limit(120s)
+  with_tool(() => {
+    _ = read([])
+    var model = Map.of_pairs([(1, Kept {}), (2, Kept {})])
+    for step in steps {
+      match step {
+        :receive(cast, sent) => model[cast].receive(cast, [sent])
+        :receive_whole(cast) => model[cast].receive(cast, [:bottom, :top])
+        :receive_garbled(cast, sent) => model[cast].receive(cast, [sent], is_garbled: true)
+        :discard_part(cast, part) => model[cast].discard_part(cast, part)
+        :discard_cast(cast) => model[cast].discard_cast(cast)
+      }
+
+      expect run_command("status cruise").stdout == model[1].line(1) + model[2].line(2)
+      for cast, kept in model { expect saved_pressures(cast) == kept.pressures() }
+    }
+  })
+}
