@@ -39,6 +39,7 @@ pub fn Cast.merge(edit self, other: Cast) {
 
 // Drops every copy of a part. Returns false if there was none.
 pub fn Cast.discard(edit self, number: Ordinal) -> Bool {
+  claim result == (old self).has_number(number)
   claim every part: Part {
     @parts.has(part) == ((old @parts).has(part) and part.place.number != number)
   }
@@ -50,7 +51,17 @@ pub fn Cast.discard(edit self, number: Ordinal) -> Bool {
 
 // The totals that the parts give, of which there should be only one.
 pub fn Cast.totals(self) -> List<Int> {
-  Set.of(@parts.map(part => Int(part.place.total))).into_list().sorted()
+  claim every total: Int {
+    result.has(total) == any part in @parts { part.place.total == total }
+  }
+
+  claim is_increasing(result)
+  claim (result.size <= 1) == @agrees_on_total()
+
+  totals = Set.of(@parts.map(part => Int(part.place.total))).into_list().sorted()
+  prove every part in @parts { totals.has(part.place.total) }
+  prove if totals.size > 1 { totals.has(totals[0]) and totals.has(totals[1]) }
+  totals
 }
 
 // A damaged part's subject only counts until an intact part has come.
@@ -61,17 +72,41 @@ pub fn Cast.total(self) -> Ordinal {
   @parts.map(part => part.place.total).max() else @announced
 }
 
+spec fn is_increasing(numbers: [Int]) -> Bool {
+  every j in 0..numbers.size {
+    every i in 0..j { numbers[i] < numbers[j] }
+  }
+}
+
+spec fn Cast.has_two_versions(self, number: Int) -> Bool {
+  any a in @parts {
+    any b in @parts {
+      a != b and a.place.number == number and b.place.number == number
+    }
+  }
+}
+
 spec fn Cast.has_number(self, number: Int) -> Bool {
   any part in @parts { part.place.number == number }
 }
 
 // Every part from 1 to n is present exactly once, and they all agree on n.
 pub spec fn Cast.is_complete(self) -> Bool {
-  (every part in @parts { part.place.total == @total() })
-    and (every number in 1..=@total() { @has_number(number) })
-    and every a in @parts {
-      every b in @parts { a == b or a.place.number != b.place.number }
-    }
+  @agrees_on_total() and @has_every_number() and @has_one_version_each()
+}
+
+spec fn Cast.agrees_on_total(self) -> Bool {
+  every part in @parts { part.place.total == @total() }
+}
+
+spec fn Cast.has_every_number(self) -> Bool {
+  every number in 1..=@total() { @has_number(number) }
+}
+
+spec fn Cast.has_one_version_each(self) -> Bool {
+  every a in @parts {
+    every b in @parts { a == b or a.place.number != b.place.number }
+  }
 }
 
 pub fn Cast.is_whole(self) -> Bool {
@@ -143,34 +178,75 @@ pub fn Cast.profile(self) -> Profile fails Hold {
 
 pub data Span { first: Int, last: Int }
 
+// The spans are in order, and no two of them overlap or touch.
+spec fn are_apart(spans: [Span]) -> Bool {
+  every j in 0..spans.size {
+    every i in 0..j { spans[i].last + 1 < spans[j].first }
+  }
+}
+
 // These are spans, since a subject can announce more parts than any list could hold.
 pub fn Cast.missing(self) -> List<Span> {
   claim every span in result { 1 <= span.first <= span.last <= @total() }
+  claim are_apart(result)
   claim every number in 1..=@total() {
     result.any(span => span.first <= number <= span.last) == not @has_number(number)
   }
+
+  claim result.is_empty() == @has_every_number()
 
   gaps(@numbers(), @total())
 }
 
 // Returns the numbers of the parts that came in more than one version.
 pub fn Cast.conflicting(self) -> List<Int> {
-  @numbers().chunks_by(number => number).filter(run => run.size > 1).map(run => run[0])
+  claim every number: Int { result.has(number) == @has_two_versions(number) }
+  claim is_increasing(result)
+  claim result.is_empty() == @has_one_version_each()
+
+  var seen = Set<Int>(), repeated = Set<Int>()
+  for part in @parts {
+    invariant every number: Int {
+      seen.has(number) == any done in @parts { not _rest.has(done) and done.place.number == number }
+    }
+
+    invariant every number in repeated { @has_two_versions(number) }
+    invariant every a in @parts {
+      every b in @parts {
+        if a != b and a.place.number == b.place.number {
+          _rest.has(a) or _rest.has(b) or repeated.has(a.place.number)
+        }
+      }
+    }
+
+    if not seen.add(part.place.number) { repeated.add(part.place.number) }
+  }
+
+  repeated.into_list().sorted()
 }
 
-fn Cast.numbers(self) -> List<Int> { @parts.map(part => Int(part.place.number)).sorted() }
+fn Cast.numbers(self) -> List<Int> {
+  claim result.is_sorted()
+  claim every number: Int { result.has(number) == @has_number(number) }
+
+  @parts.map(part => Int(part.place.number)).sorted()
+}
 
 fn gaps(numbers: [Int], total: Ordinal) -> List<Span> {
   proved require numbers.is_sorted(), every number in numbers { 1 <= number <= total }
   claim every span in result { 1 <= span.first <= span.last <= total }
+  claim are_apart(result)
   claim every number in 1..=total {
     result.any(span => span.first <= number <= span.last) == not numbers.has(number)
   }
+
+  claim result.is_empty() or not numbers.has(result[0].first)
 
   var spans = List<Span>(), previous = 0
   for at, number in numbers {
     invariant previous == if at == 0 { 0 } else { numbers[at - 1] }
     invariant every span in spans { 1 <= span.first <= span.last < previous }
+    invariant are_apart(spans)
     invariant every done in 1..=previous {
       spans.any(span => span.first <= done <= span.last) == not numbers.has(done)
     }

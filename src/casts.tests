@@ -39,6 +39,12 @@ test "two versions of a part hold the cast, however often one of them is repeate
   expect cast.missing() == []
 }
 
+test "each conflicting part is listed once, in order" {
+  versions = ["5,20,35\n", "6,20,35\n", "7,20,35\n"]
+  cast = cast_of(versions.flat_map(text => [part(3, 3, text), part(2, 3), part(1, 3, text)]))
+  expect cast.conflicting() == [1, 3]
+}
+
 test "parts that disagree on the total hold the cast" {
   cast = cast_of([part(1, 2), part(2, 2), part(3, 3)])
   expect cast.profile() fails :incomplete

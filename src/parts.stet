@@ -66,6 +66,15 @@ pub fn find_chunks(text: Str) -> List<Chunk> {
 }
 
 pub fn Chunk.check(self, place: Place) -> Part {
+  // A chunk is accepted exactly when it matches its own header, and then it's kept as it came.
+  claim succeeds
+    == (parse_header(@header_line) is some(header)
+      and @text.bytes.count(byte => byte == '\n') == header.lines
+      and crc.crc32(0, @text) == header.crc32)
+  claim if succeeds {
+    result.place == place and result.text == @text and parse_header(@header_line) == result.header
+  }
+
   header = parse_header(@header_line) else fail Damage.bad_header
   Part.checked(place, header, @text)
 }

@@ -39,6 +39,9 @@ fn hold_reason(cast: Cast, hold: Hold) -> Text {
 }
 
 fn faults(cast: Cast) -> List<Text> {
+  // Nobody is left with a cast that's held as incomplete, and no reason why.
+  claim result.is_empty() == cast.is_complete()
+
   var faults = List<Text>()
   missing = cast.missing()
   if not missing.is_empty() {
