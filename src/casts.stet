@@ -164,16 +164,83 @@ pub fn Cast.profile(self) -> Profile fails Hold {
     }
   }
 
-  ordered = @parts_in_order() else fail Hold.incomplete
-  var samples = List<Sample>()
-  for part in ordered {
-    for index, line in part.text.lines() {
-      sample = Sample.parse(line) catch e { fail Hold.bad_sample(part.place.number, index + 1, e) }
-      samples.push(sample)
+  // Each sample is a line of one of the parts.
+  claim if succeeds {
+    every sample in result.samples {
+      any part in @parts { has_sample(part, sample) }
     }
   }
 
+  // No part or line is skipped: each is a sample, and the profile has one at its pressure.
+  claim if succeeds {
+    every part in @parts {
+      every line in part.text.lines() {
+        sample_in(line) is some(sent) and result.samples.any(kept => kept.pressure == sent.pressure)
+      }
+    }
+  }
+
+  // A complete cast is only held for a line that isn't a sample, or for having no lines.
+  claim if fails Hold.bad_sample(number, line, _) {
+    any part in @parts { part.place.number == number and has_bad_line(part, line) }
+  }
+
+  claim if fails Hold.no_samples {
+    every part in @parts { part.text.lines().is_empty() }
+  }
+
+  ordered = @parts_in_order() else fail Hold.incomplete
+  var samples = List<Sample>()
+  for at, part in ordered {
+    invariant every sample in samples {
+      any done in @parts { has_sample(done, sample) }
+    }
+
+    invariant every done in ordered[..at] {
+      every line in done.text.lines() { sample_in(line) is some(sent) and samples.has(sent) }
+    }
+
+    samples += samples_of(part)
+  }
+
+  prove every part in @parts { ordered[part.place.number - 1] == part }
   profiles.stitch(samples) else fail Hold.no_samples
+}
+
+spec fn sample_in(line: Str) -> Sample? {
+  if Sample.parse(line) returns sample { sample } else { none }
+}
+
+spec fn has_sample(part: Part, sample: Sample) -> Bool {
+  any line in part.text.lines() { sample_in(line) == sample }
+}
+
+spec fn has_bad_line(part: Part, line: Int) -> Bool {
+  part.text.lines().get(line - 1) is some(text) and sample_in(text) is none
+}
+
+fn samples_of(part: Part) -> List<Sample> fails Hold {
+  claim if succeeds {
+    result.size == part.text.lines().size
+      and every i, line in part.text.lines() { sample_in(line) == result[i] }
+  }
+
+  claim if fails {
+    fails Hold.bad_sample(number, line, _)
+      and number == part.place.number
+      and has_bad_line(part, line)
+  }
+
+  var samples = List<Sample>()
+  for index, line in part.text.lines() {
+    invariant samples.size == index
+    invariant every i in 0..index { sample_in(part.text.lines()[i]) == samples[i] }
+
+    sample = Sample.parse(line) catch e { fail Hold.bad_sample(part.place.number, index + 1, e) }
+    samples.push(sample)
+  }
+
+  samples
 }
 
 pub data Span { first: Int, last: Int }

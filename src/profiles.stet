@@ -54,6 +54,15 @@ pub fn stitch(sent: [Sample]) -> Profile? {
     }
   }
 
+  // At a repeated pressure, the one that's kept is the first.
+  claim if result is some(profile) {
+    every kept in profile.samples {
+      sent.first_where(sample => sample.pressure == kept.pressure) == kept
+    }
+  }
+
+  claim if result is some(profile) { profile.samples.size + profile.left_out == sent.size }
+
   if sent.is_empty() { return none }
   var samples = sent.sorted_by(sample => sample.pressure.units)
   samples.dedup_by(sample => sample.pressure.units)
