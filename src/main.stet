@@ -34,6 +34,16 @@ Options is cli.Cli {
   threshold as "--threshold RISE", near_surface as "--near-surface DBAR", command as "COMMAND"
 }
 
+// Only the store changes the files in the folder.
+claim never uses files except [
+  files.read,
+  io.make_folders,
+  Store.open,
+  Store.save_finished,
+  Store.forget,
+  Store.commit,
+]
+
 // Returns what to print.
 fn run(options: Options) -> Text {
   criterion = Criterion { threshold: options.threshold, near_surface: options.near_surface }

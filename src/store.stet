@@ -29,6 +29,16 @@ Unreadable is Shown {
 
 // Other runs wait for as long as this is open.
 pub type Store { folder: Path, pending: Pending, lock: io.Lock }
+  // A cast only becomes finished once it's complete, and its archive and its profile are saved.
+  claim every method {
+    every number: CastNumber {
+      if @is_finished(number) and not (old self).is_finished(number) {
+        any Store.save_finished(_, saved, cast, _) returned _ {
+          saved == number and cast.is_complete()
+        }
+      }
+    }
+  }
 
 pub fn Store.open(folder: Path) -> Store {
   lock = io.lock("{folder}/")
@@ -84,23 +94,43 @@ fn Store.read_archive(self, number: CastNumber) -> Cast {
 
 // Finishes the cast if it can be processed, and otherwise holds it. This lasts only after `commit`.
 pub fn Store.put(edit self, number: CastNumber, cast: Cast) {
+  claim if succeeds { @is_finished(number) == (cast.profile() succeeds) }
+
   profile = cast.profile() catch _ {
     @pending.casts[number] = :held(cast)
     return
   }
 
-  @finish(number, cast, profile)
-}
-
-fn Store.finish(edit self, number: CastNumber, cast: Cast, profile: Profile) {
   // A cast that stays finished has the same parts as before, since any new one would conflict.
   if @is_finished(number) and io.exists(@profile_path(number)) { return }
 
+  @save_finished(number, cast, profile)
+  @pending.casts[number] = :finished
+}
+
+fn Store.save_finished(self, number: CastNumber, cast: Cast, profile: Profile) {
+  proved require cast.is_complete(), cast.profile() returns own and own == profile
+  claim before io.save(path, bytes, _) {
+    (path == @archive_path(number) and bytes == archive_text(number, cast).bytes)
+      or (path == @profile_path(number) and bytes == profile.csv().bytes)
+  }
+
+  claim if succeeds {
+    any io.save(path, _, _) returned _ { path == @archive_path(number) }
+  }
+
+  claim if succeeds {
+    any io.save(path, _, _) returned _ { path == @profile_path(number) }
+  }
+
   io.make_folders("{@folder}/archive")
-  io.save(@archive_path(number), json.pretty(json.encode(Archive { number, cast })))
+  io.save(@archive_path(number), archive_text(number, cast))
   io.make_folders("{@folder}/profiles")
   io.save(@profile_path(number), profile.csv())
-  @pending.casts[number] = :finished
+}
+
+fn archive_text(number: CastNumber, cast: Cast) -> Text {
+  json.pretty(json.encode(Archive { number, cast }))
 }
 
 pub fn Store.forget(edit self, number: CastNumber) {
@@ -109,6 +139,19 @@ pub fn Store.forget(edit self, number: CastNumber) {
 }
 
 pub fn Store.commit(self) {
+  // Just the profiles of the held casts are removed, and before anything says that they're held.
+  claim before io.remove(path, _) {
+    any number, entry in @pending.casts { entry is :held(_) and path == @profile_path(number) }
+  }
+
+  claim before io.save(_, _, _) {
+    every number, entry in @pending.casts {
+      if entry is :held(_) {
+        any io.remove(path, _) returned _ { path == @profile_path(number) }
+      }
+    }
+  }
+
   for number in @held_numbers() { io.remove(@profile_path(number), durable: false) }
   io.sync("{@folder}/profiles")
   io.save("{@folder}/pending.json", json.pretty(json.encode(@pending)))
