@@ -109,6 +109,20 @@ spec fn Cast.has_one_version_each(self) -> Bool {
   }
 }
 
+pub spec fn Cast.includes(self, other: Cast) -> Bool {
+  every part in other.parts { @parts.has(part) }
+}
+
+// Any new part conflicts with a complete cast.
+pub proof fn complete_cast_cannot_grow(cast: Cast, grown: Cast) {
+  require cast.is_complete(), grown.is_complete(), grown.includes(cast)
+  claim cast.includes(grown)
+
+  prove cast.has_number(1)
+  prove cast.total() == grown.total()
+  prove every part in grown.parts { cast.has_number(part.place.number) }
+}
+
 pub fn Cast.is_whole(self) -> Bool {
   claim result == @is_complete()
 

@@ -3,6 +3,7 @@ import cli
 import error
 import io
 import system
+import ./casts { Cast }
 import ./mail { CastNumber }
 import ./mailbox
 import ./mixed_layer { Criterion, Threshold }
@@ -44,6 +45,17 @@ claim never uses files except [
   Store.commit,
 ]
 
+// A finished cast's archive is only replaced by one that has all of its parts.
+claim before Store.save_finished(saving, number, cast, _) {
+  if saving.is_finished(number) {
+    any Store.read_archive(_, asked) returned had { asked == number and cast.includes(had) }
+  }
+}
+
+// Parts are only dropped by the discard command.
+claim never uses Store.discard except [discard]
+claim never uses Store.forget except [discard]
+
 // Returns what to print.
 fn run(options: Options) -> Text {
   criterion = Criterion { threshold: options.threshold, near_surface: options.near_surface }
@@ -56,6 +68,20 @@ fn run(options: Options) -> Text {
 
 // Reports on the casts that the mailbox mentions, and on all that are held.
 fn read_mailbox(folder: Path, file: Path?, criterion: Criterion) -> Text {
+  // What's saved has every part that arrived, and every part that was there before.
+  claim if succeeds { Store.commit returned _ }
+  claim before Store.commit(saved) {
+    any mailbox.read(_) returned delivery {
+      every number, arrived in delivery.casts { saved.keeps(number, arrived) }
+    }
+  }
+
+  claim before Store.commit(saved) {
+    any Store.open(_) returned opened {
+      every number: CastNumber { saved.has_lost_nothing(opened, number) }
+    }
+  }
+
   delivery = mailbox.read(file)
   for refusal in delivery.refusals { io.print_error(report.refusal_line(refusal)) }
 
@@ -65,14 +91,20 @@ fn read_mailbox(folder: Path, file: Path?, criterion: Criterion) -> Text {
   finished = numbers.filter(number => store.is_finished(number))
 
   // The finished casts go first, so that a damaged archive stops the run before it finishes others.
-  for number in finished + numbers.filter(number => not store.is_finished(number)) {
-    var cast = store.cast(number)
-    if delivery.casts.get(number) is some(arrived) {
-      new_parts += arrived.parts.count(part => not cast.parts.has(part))
-      cast.merge(arrived)
+  in_turn = Set.of(finished + numbers)
+  spec opened = store
+  for number in in_turn {
+    invariant every other: CastNumber { store.has_lost_nothing(opened, other) }
+    invariant every other: CastNumber {
+      if _rest.has(other) { store.has_same_entry(opened, other) }
     }
 
-    store.put(number, cast)
+    invariant every other, arrived in delivery.casts {
+      _rest.has(other) or store.keeps(other, arrived)
+    }
+
+    (cast, added) = store.add(number, delivery.casts.get(number) else Cast.new())
+    new_parts += added
     lines[number] = report.cast_line(number, cast, criterion)
   }
 
@@ -94,6 +126,13 @@ fn status(folder: Path, criterion: Criterion) -> Text {
 }
 
 fn discard(folder: Path, number: CastNumber, part: Ordinal?, criterion: Criterion) -> Text {
+  // Only what was asked for is dropped, and a finished cast never is.
+  claim before Store.forget(from, _) { part is none and not from.is_finished(number) }
+  claim before Store.discard(_, _, dropped) { part == dropped }
+  claim before Store.commit(saved) {
+    any Store.open(_) returned opened { saved.differs_only_in(opened, number) }
+  }
+
   var store = Store.open(folder)
   if not store.held_numbers().has(number) { fail error.other("cast {number} isn't held") }
 
@@ -103,10 +142,8 @@ fn discard(folder: Path, number: CastNumber, part: Ordinal?, criterion: Criterio
     return "cast {number}: discarded\n"
   }
 
-  // Without a stray part, the rest may be a whole cast.
-  var cast = store.cast(number)
-  if not cast.discard(part_number) { fail error.other("cast {number} has no part {part_number}") }
-  store.put(number, cast)
+  cast = store.discard(number, part_number)
+    else fail error.other("cast {number} has no part {part_number}")
   store.commit()
   report.cast_line(number, cast, criterion)
 }

@@ -11,6 +11,7 @@ import io
 import json { Json }
 import ./casts { Cast }
 import ./mail { CastNumber }
+import ./parts { Ordinal }
 import ./profiles { Profile }
 
 type Entry = held(Cast) | finished
@@ -27,7 +28,42 @@ Unreadable is Shown {
   fn text(self) -> Text { "{@file} can't be read: {@reason}" }
 }
 
-// Other runs wait for as long as this is open.
+// Whether this run has read or saved an archive of the cast that has all of these parts.
+spec fn is_archived(number: CastNumber, cast: Cast) -> Bool {
+  (any Store.read_archive(_, asked) returned saved { asked == number and saved.includes(cast) })
+    or any Store.save_finished(_, given, saved, _) returned _ {
+      given == number and saved.includes(cast)
+    }
+}
+
+// Whether all of these parts will be on disk after a commit.
+pub spec fn Store.keeps(self, number: CastNumber, cast: Cast) -> Bool {
+  match @pending.casts.get(number) {
+    some(:held(held)) => held.includes(cast)
+    some(:finished) => is_archived(number, cast)
+    none => false
+  }
+}
+
+// Whether it still has all that `earlier` had of a cast.
+pub spec fn Store.has_lost_nothing(self, earlier: Store, number: CastNumber) -> Bool {
+  match earlier.pending.casts.get(number) {
+    some(:held(had)) => @keeps(number, had)
+    some(:finished) => @is_finished(number)
+      or any Store.read_archive(_, asked) returned had { asked == number and @keeps(number, had) }
+    none => true
+  }
+}
+
+pub spec fn Store.has_same_entry(self, earlier: Store, number: CastNumber) -> Bool {
+  identical(@pending.casts.get(number), earlier.pending.casts.get(number))
+}
+
+pub spec fn Store.differs_only_in(self, earlier: Store, number: CastNumber) -> Bool {
+  every other: CastNumber { other == number or @has_same_entry(earlier, other) }
+}
+
+// Other runs wait for as long as this is open. A change lasts only after `commit`.
 pub type Store { folder: Path, pending: Pending, lock: io.Lock }
   // A cast only becomes finished once it's complete, and its archive and its profile are saved.
   claim every method {
@@ -92,9 +128,52 @@ fn Store.read_archive(self, number: CastNumber) -> Cast {
   archive.cast
 }
 
-// Finishes the cast if it can be processed, and otherwise holds it. This lasts only after `commit`.
-pub fn Store.put(edit self, number: CastNumber, cast: Cast) {
+// Returns the cast with the parts that arrived, and how many of those are new.
+pub fn Store.add(edit self, number: CastNumber, arrived: Cast) -> (Cast, Int) {
+  claim @differs_only_in(old self, number)
+  claim if succeeds {
+    @keeps(number, arrived) and @has_lost_nothing(old self, number)
+  }
+
+  var cast = @cast(number)
+  new_parts = arrived.parts.count(part => not cast.parts.has(part))
+  spec had = cast
+  cast.merge(arrived)
+  prove if @is_finished(number) and cast.is_complete() { had.includes(cast) } by {
+    casts.complete_cast_cannot_grow(had, cast)
+  }
+
+  @put(number, cast)
+  (cast, new_parts)
+}
+
+// Drops every copy of a held cast's part, and returns the rest. Returns none if there was no copy.
+pub fn Store.discard(edit self, number: CastNumber, part: Ordinal) -> Cast? {
+  claim @differs_only_in(old self, number)
+  claim if succeeds and result is some(rest) {
+    @keeps(number, rest)
+      and (old self).pending.casts.get(number) is some(:held(had))
+      and every kept in had.parts { rest.parts.has(kept) == (kept.place.number != part) }
+  }
+
+  claim if succeeds and result is none { identical(@pending, old @pending) }
+
+  some(:held(held)) = @pending.casts.get(number) else return none
+  var cast = copy held
+  if not cast.discard(part) { return none }
+
+  // Without a stray part, the rest may be a whole cast.
+  @put(number, cast)
+  cast
+}
+
+// Finishes the cast if it can be processed, and otherwise holds it.
+fn Store.put(edit self, number: CastNumber, cast: Cast) {
+  claim @differs_only_in(old self, number)
   claim if succeeds { @is_finished(number) == (cast.profile() succeeds) }
+  claim if succeeds {
+    @keeps(number, cast) or ((old self).is_finished(number) and @is_finished(number))
+  }
 
   profile = cast.profile() catch _ {
     @pending.casts[number] = :held(cast)
@@ -134,6 +213,8 @@ fn archive_text(number: CastNumber, cast: Cast) -> Text {
 }
 
 pub fn Store.forget(edit self, number: CastNumber) {
+  claim @differs_only_in(old self, number)
+
   io.remove(@profile_path(number))
   _ = @pending.casts.swap_remove(number)
 }
@@ -152,10 +233,19 @@ pub fn Store.commit(self) {
     }
   }
 
+  claim if succeeds {
+    any io.save(path, bytes, _) returned _ {
+      path == @pending_path() and bytes == @pending_text().bytes
+    }
+  }
+
   for number in @held_numbers() { io.remove(@profile_path(number), durable: false) }
   io.sync("{@folder}/profiles")
-  io.save("{@folder}/pending.json", json.pretty(json.encode(@pending)))
+  io.save(@pending_path(), @pending_text())
 }
 
+fn Store.pending_text(self) -> Text { json.pretty(json.encode(@pending)) }
+
+fn Store.pending_path(self) -> Path { "{@folder}/pending.json" }
 fn Store.archive_path(self, number: CastNumber) -> Path { "{@folder}/archive/{number}.json" }
 fn Store.profile_path(self, number: CastNumber) -> Path { "{@folder}/profiles/{number}.csv" }
