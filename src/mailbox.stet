@@ -4,7 +4,7 @@ import system
 import extra/mbox
 import ./casts { Cast }
 import ./mail { CastNumber, Label }
-import ./parts { Chunk, Damage }
+import ./parts { Chunk, Damage, Part }
 
 // `message` counts from 1.
 pub data Refusal { message: Int, reason: Reason }
@@ -35,18 +35,44 @@ fn Delivery.add_message(edit self, bytes: [u8]) {
   }
 }
 
+spec fn Delivery.has_part(self, number: CastNumber, part: Part) -> Bool {
+  @casts.get(number) is some(cast) and cast.parts.has(part)
+}
+
+spec fn is_intact_in(chunks: [Chunk], label: Label, part: Part) -> Bool {
+  any chunk in chunks { chunk.check(label.place) returns checked and checked == part }
+}
+
 // Each chunk counts as a copy of the part, so two that differ are a conflict.
 fn Delivery.add_chunks(edit self, label: Label, chunks: [Chunk]) {
+  // The intact chunks go to the cast that the label names. Nothing else is added, or lost.
+  claim every number: CastNumber {
+    every part: Part {
+      @has_part(number, part)
+        == ((old self).has_part(number, part)
+          or (number == label.cast and is_intact_in(chunks, label, part)))
+    }
+  }
+
   @casts.get_or_insert(label.cast, Cast.new()).announce(label.place)
   if chunks.is_empty() { @refuse(:damaged(label, :no_chunk)) }
-  for chunk in chunks {
-    part = chunk.check(label.place) catch damage {
+  for at, chunk in chunks {
+    invariant @casts.has(label.cast)
+    invariant every number: CastNumber {
+      every part: Part {
+        @has_part(number, part)
+          == ((old self).has_part(number, part)
+            or (number == label.cast and is_intact_in(chunks[..at], label, part)))
+      }
+    }
+
+    intact = chunk.check(label.place) catch damage {
       @refuse(:damaged(label, damage))
       continue
     }
 
     @intact_parts += 1
-    _ = @casts[label.cast].add(part)
+    _ = @casts[label.cast].add(intact)
   }
 }
 

@@ -74,6 +74,21 @@ test "a damaged part is reported, and counts as missing" with scenarios {
   })
 }
 
+test "each chunk in a message is a copy of its part" with scenarios {
+  with_tool(() => {
+    good = ship.chunk("30,19.8,35 100,15,35")
+    chunks = [good.replace("19.8", "19.9"), good, good]
+    expect read([upper(), ship.email("Cast 7 part 2 of 2", chunks.join("\n"))]) == CommandResult {
+      stdout: finished,
+      stderr: "message 2 refused: cast 7 part 2 of 2: its checksum is wrong\n"
+        + "2 messages: 2 new parts, 1 duplicate, 1 refused, 0 unrelated\n",
+    }
+
+    differing = ship.email("Cast 8 part 1 of 1", good + ship.chunk("5,20,35"))
+    expect read([differing]).stdout == "cast 8: held: conflicting copies of part 1\n"
+  })
+}
+
 test "a repeated pressure is reported" with scenarios {
   with_tool(() => {
     expect read([upper(), ship.part(7, 2, 2, "10,5,35 30,19.8,35 100,15,35")]).stdout
