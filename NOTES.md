@@ -12,6 +12,8 @@
 - **What if a conflicting part comes after its cast was finished?** We hold the cast again and remove
   its profile, just as if the part had come in time.
 - **How does a conflict end?** Only when the scientist discards the part, and it's read again.
+- **What if a finished cast's archive is lost for good?** `status`, and any `read` that mentions the
+  cast, stop until the file is restored. There's no command to start that cast afresh.
 
 ## Rules that must always hold
 1. A cast is processed only when every part from 1 to n is there exactly once, with the right line
@@ -37,9 +39,10 @@
   then equal count as repeated.
 - A late duplicate leaves a finished cast's profile as it is, or writes it again if it's gone.
 - A run that's cut short may leave the profile of a cast that's still held. The next `read` or
-  `discard` removes it.
-- A discarded part comes back if its mailbox is read again. A cast whose parts were all discarded one
-  by one is still held, with the largest total that its subjects gave.
-- A pending or archive file that can't be read stops the run, and is left as it is. So does a finished
-  cast's archive that's missing, isn't a whole cast, or has another cast's number. An older archive
-  that has no number is taken to be the cast that its name says.
+  `discard` that succeeds removes it.
+- A discarded part comes back if its mailbox is read again. A cast whose parts were all discarded
+  one by one is still held, with the largest total that its subjects gave.
+- A pending or archive file that can't be read stops the run before it finishes any cast, and is
+  left as it is. So does a finished cast's archive that's missing, isn't a whole cast, or has
+  another cast's number. An older archive that has no number is taken to be the cast that its name
+  says.

@@ -50,17 +50,42 @@ gives no depth. Nothing is interpolated. Depths are worked out for 45° of latit
 up to 0.3% elsewhere.
 
 ## What's proved, and what's tested
-Proved:
-- Every part that's kept has the line count and checksum that its header gave.
-- A cast gets a profile only if each part from 1 to n is there in exactly one version, and they all
-  agree on n. Such a cast is never held as incomplete.
-- The parts that are found to be missing are exactly those that aren't there.
-- Adding parts to a cast loses none, and an identical copy adds nothing.
-- A profile is in strictly increasing pressure. Stitching makes up no sample, and loses no pressure.
-- Given the densities, the mixed-layer depth is that of the first sample past the threshold, and lies
-  between the top and the bottom of the profile.
+**Parts.** It's proved that a chunk is accepted exactly when it has the line count and checksum that
+its header gives, and that it's then added, unchanged, to the cast that its label names. An
+identical copy adds nothing. Finding the label, the chunks and the header's numbers in the mail is
+only tested.
 
-Only tested: reading mail, headers and samples; the formulas for density (against UNESCO's check
-values) and depth; which sample is kept at a repeated pressure; the report and the CSV; and the
-folder, under crashes, a failing disk and two runs at once. Saved parts are checked against their
-checksums whenever they're read back.
+**Held casts.** It's proved that:
+- A cast gets a profile only if each part from 1 to n is there in exactly one version, and they all
+  agree on n. Such a cast is only held for a line that isn't a sample, or for having no lines.
+- The parts that are found to be missing or in conflict, and the totals that are found, are exactly
+  the right ones, in order and with none twice. An incomplete cast is always given a reason.
+
+The words of the report, and which casts it covers, are only tested.
+
+**Profiles.** It's proved that:
+- A profile is in strictly increasing pressure. Each of its samples is a line of one of the cast's
+  parts, and every line of every part has its pressure in the profile.
+- Given the densities, the mixed-layer depth is that of the first sample past the threshold, and
+  lies between the top and the bottom of the profile.
+
+Only tested: reading a line's numbers, the formulas for density (against UNESCO's check values) and
+depth, and the CSV. At a repeated pressure, stitching is proved to keep the first sample that it's
+given. That it's given them in order of part and line is only tested.
+
+**The folder.** It's proved that:
+- A cast is only recorded as finished if it's complete, and its archive and its own profile have
+  been saved.
+- A `read` that succeeds keeps every intact part that it found, and every part that was there
+  before. A `discard` drops no parts but those that it was asked to.
+- The profile of every held cast is removed before pending.json is saved.
+
+These proofs are about one run, and stop at the calls that read, save and remove files. Only tested:
+that saved JSON reads back the same; that the order of the mail and of the days makes no difference;
+that a discarded cast's profile is removed, and a deleted one is written again; and crashes, power
+cuts, a failing disk and two runs at once.
+
+**Checked whenever it's read back:** that each saved part matches its checksum, and that an archive
+is a whole cast and doesn't have another cast's number. That doesn't notice an archive of the same
+number from another cruise, an edit that only renumbers parts or removes a held one, or a
+pending.json that was deleted or has lost some of its casts.
