@@ -89,6 +89,17 @@ test "each chunk in a message is a copy of its part" with scenarios {
   })
 }
 
+test "a part isn't taken for one that its subject only refers to" with scenarios {
+  subject = each("Cast 7b part 2 of 2 (repeat of cast 7)", "Cast 7 part 3/3 (follows part 2 of 2)")
+  with_tool(() => {
+    expect read([upper(), ship.email(subject, ship.chunk("30,20,35 500,5,35"))]) == CommandResult {
+      stdout: "cast 7: held: missing part 2 of 2\n",
+      stderr: "message 2 refused: no clear \"cast C part K of N\" in the subject \"{subject}\"\n"
+        + "2 messages: 1 new part, 0 duplicates, 1 refused, 0 unrelated\n",
+    }
+  })
+}
+
 test "a repeated pressure is reported" with scenarios {
   with_tool(() => {
     expect read([upper(), ship.part(7, 2, 2, "10,5,35 30,19.8,35 100,15,35")]).stdout
