@@ -41,6 +41,46 @@ test "an unclear subject is never guessed at" {
   expect read("Subject: {subject}\n\nHello\n") == :unlabeled(subject)
 }
 
+// Ways to name a cast or a part, where N is its number. With a suffix, it's never just number N.
+table Naming    | pattern: Str   | has_suffix: Bool {
+  plain_cast    | "cast N"       | false
+  padded_cast   | "(CAST #00N)"  | false
+  numbered_cast | "cast no. N"   | false
+  joined_cast   | "castN"        | false
+  hash_cast     | "Cast#N"       | false
+  file_cast     | "cast_0N.csv"  | false
+  letter_cast   | "cast Nb"      | true
+  dash_cast     | "cast N-b"     | true
+  point_cast    | "cast N.1"     | true
+  leg_cast      | "cast L2-N"    | true
+  joined_letter | "castNb"       | true
+  plain_part    | "part N of 3"  | false
+  bare_part     | "part N"       | false
+  slash_part    | "part N/3"     | false
+  joined_part   | "partN of 3"   | false
+  letter_part   | "part Na of 3" | true
+  other_total   | "part N of 3b" | true
+}
+
+type Small = Int where 1 <= it <= 3
+type Mention { naming: Naming, number: Small, is_first: Bool }
+type Mentions = List<Mention> where it.size <= 3
+
+test "a subject that names any other cast or part is refused" (own: Small, mentions: Mentions) {
+  var subject = "Cast {own} part {own} of 3"
+  for Mention { naming, number, is_first } in mentions {
+    words = naming.pattern.replace("N", "{number}")
+    subject = if is_first { "{words}, {subject}" } else { "{subject}, {words}" }
+  }
+
+  mail = read("Subject: {subject}\n\n{chunk_text}")
+  if mentions.any(mention => mention.number != own or mention.naming.has_suffix) {
+    expect mail == :unlabeled(subject)
+  } else if mentions.all(mention => mention.naming != :slash_part) {
+    expect mail == :part(Label { cast: own, place: Place { number: own, total: 3 } }, [chunk])
+  }
+}
+
 test "other mail is unrelated, unless it has a chunk" {
   expect read("Subject: Forecast 42 part 2 of 5\n\nGales\n") == :unrelated
   expect read("") == :unrelated
