@@ -50,18 +50,51 @@ fn words_of(subject: Str) -> List<Text> {
 
 // Returns none unless the words name exactly one cast and one part.
 fn parse_label(words: [Text]) -> Label? {
-  var casts = Set<CastNumber>(), places = Set<(Int, Int)>()
+  var cast: CastNumber? = none, place: Place? = none
   for at in 0..words.size {
-    if words[at..] is ["cast", word, ..] and parse_number(word) is some(cast) { casts.add(cast) }
-    if words[at..] is ["part", k, "of", n, ..] {
-      places.add((try parse_number(k), try parse_number(n)))
-    }
+    if words[at..] is ["cast", word, ..] { cast = cast else parse_number(word) }
+    if words[at..] is ["part", k, "of", n, ..] { place = place else parse_place(k, n) }
   }
 
-  [cast] = casts.into_list() else return none
-  [(number, total)] = places.into_list() else return none
-  if not (1 <= number <= total) { return none }
-  Label { cast, place: Place { number, total } }
+  label = Label { cast: try cast, place: try place }
+  if label.is_contradicted_by(words) { return none }
+  label
 }
+
+fn parse_place(k: Str, n: Str) -> Place? {
+  (number, total) = (try parse_number(k), try parse_number(n))
+  if not (1 <= number <= total) { return none }
+  Place { number, total }
+}
+
+// Whether the words name another cast or part, even in a way that wouldn't do for a label.
+fn Label.is_contradicted_by(self, words: [Text]) -> Bool {
+  for at in 0..words.size {
+    rest = words[at..]
+    if rest is ["part", k, "of", n, ..] and parse_place(k, n) != @place { return true }
+    if names_other(rest, "cast", @cast) or names_other(rest, "part", @place.number) { return true }
+  }
+
+  false
+}
+
+const joiners = ascii_set("#:.-_")
+const alphanumeric = ascii_set_where(c => c is 'a'..='z' | '0'..='9')
+
+// Whether the words begin with the noun and some other number, as "cast 7b", "cast no. 8" and
+// "cast_8.csv" do for cast 7.
+fn names_other(words: [Text], noun: Str, number: Int) -> Bool {
+  joined = words[0].strip_prefix(noun) else return false
+  if joined.is_empty() {
+    name = words[1..].first_where(word => word != "no" and word != "number") else return false
+    return looks_like_number(name) and parse_number(name) != number
+  }
+
+  rest = joined.trim_start_chars(joiners)
+  name = rest[..rest.bytes.skip(0, alphanumeric)]
+  name.get(0) is some('0'..='9') and parse_number(name) != number
+}
+
+fn looks_like_number(word: Str) -> Bool { word.bytes.any(byte => byte.is_digit()) }
 
 fn parse_number(word: Str) -> CastNumber? { CastNumber.of(try word.parse_digits(10)) }
