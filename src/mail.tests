@@ -21,6 +21,7 @@ test "a subject may have other words, and be folded or encoded" {
     "Fwd: [Petrel] CTD CAST #042, Part 02 of 05.",
     "Cast data (part 2 of 5): cast 42",
     "Cast 42 part\n 2 of 5",
+    "Cast 42 part 2 of 5, southern part (west of Azores)",
     "=?utf-8?Q?Cast_42_=E2=80=94_part_2_of_5?=",
   )
   expect read("Subject: {subject}\n\n{chunk_text}") == :part(label, [chunk])
