@@ -27,6 +27,17 @@ test "a subject may have other words, and be folded or encoded" {
   expect read("Subject: {subject}\n\n{chunk_text}") == :part(label, [chunk])
 }
 
+type Word = cast | part | of | no | west | casts | partial | station | azores
+type Remark = List<Word> where it.size <= 6
+
+test "words that name no number never change a label" (first: Remark, last: Remark) {
+  between = each("", "part west of", "cast part")
+  (before_label, after_label) =
+    (first.map(word => word.name).join(" "), last.map(word => word.name).join(" "))
+  subject = "{before_label} cast 42 {between} part 2 of 5 {after_label}"
+  expect read("Subject: {subject}\n\n{chunk_text}") == :part(label, [chunk])
+}
+
 test "an unclear subject is never guessed at" {
   subject = each(
     "Cast 42 part 0 of 5",
@@ -38,6 +49,8 @@ test "an unclear subject is never guessed at" {
     "Cast 42 part 2 of 9223372036854775808",
     "Cast 42 part 2 of 5 (was: cast 41)",
     "Cast 42 part 2 of 5 (was: part 1 of 5)",
+    "Cast 42 part three of five (after part 2 of 5)",
+    "Cast 42 part III of 5 (after part 2 of 5)",
   )
   expect read("Subject: {subject}\n\nHello\n") == :unlabeled(subject)
 }
