@@ -32,8 +32,8 @@
 - Each chunk in a message counts as a copy of the part that its subject names. HTML and attached
   emails aren't searched.
 - A subject that names two casts or two parts is refused, even if one is written as `cast 7b`,
-  `cast#8` or `part 3/3`. Any word with a digit that follows `cast` or `part` counts, so a date
-  there does too. Cast 042 is cast 42.
+  `cast#8` or `part 3/3`. After `cast` or `part`, the words one to ten count, and so does any word
+  with a digit, even a date. Cast 042 is cast 42.
 - A whole cast is still held if it has no samples, or a line that isn't a measurement: -20 to
   12000 dbar, -5 to 45 °C and a salinity of 0 to 50. A corrected part conflicts with the bad one, so
   discard that first.

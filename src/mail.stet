@@ -71,7 +71,10 @@ fn parse_place(k: Str, n: Str) -> Place? {
 fn Label.is_contradicted_by(self, words: [Text]) -> Bool {
   for at in 0..words.size {
     rest = words[at..]
-    if rest is ["part", k, "of", n, ..] and parse_place(k, n) != @place { return true }
+    if rest is ["part", k, "of", n, ..] and (looks_like_number(k) or looks_like_number(n)) {
+      if parse_place(k, n) != @place { return true }
+    }
+
     if names_other(rest, "cast", @cast) or names_other(rest, "part", @place.number) { return true }
   }
 
@@ -95,6 +98,12 @@ fn names_other(words: [Text], noun: Str, number: Int) -> Bool {
   name.get(0) is some('0'..='9') and parse_number(name) != number
 }
 
-fn looks_like_number(word: Str) -> Bool { word.bytes.any(byte => byte.is_digit()) }
+const number_words: List<Text> = [
+  "one", "two", "three", "four", "five", "six", "seven", "eight", "nine", "ten",
+]
+
+fn looks_like_number(word: Str) -> Bool {
+  word.bytes.any(byte => byte.is_digit()) or number_words.has(word)
+}
 
 fn parse_number(word: Str) -> CastNumber? { CastNumber.of(try word.parse_digits(10)) }
