@@ -100,6 +100,18 @@ test "a part isn't taken for one that its subject only refers to" with scenarios
   })
 }
 
+test "a message that was cut short doesn't take the next one's chunk" with scenarios {
+  cut_short = lower()[..lower().size - each(2, 6)]  // Both end in the middle of a line.
+  with_tool(() => {
+    expect read([upper(), cut_short, ship.part(8, 2, 2, "30,20,35 500,5,35")]) == CommandResult {
+      stdout: "cast 7: held: missing part 2 of 2\n",
+      stderr: "message 2 refused: cast 7 part 2 of 2: "
+        + "it has another message in it, with the subject \"Cast 8 part 2 of 2\"\n"
+        + "2 messages: 1 new part, 0 duplicates, 1 refused, 0 unrelated\n",
+    }
+  })
+}
+
 test "a repeated pressure is reported" with scenarios {
   with_tool(() => {
     expect read([upper(), ship.part(7, 2, 2, "10,5,35 30,19.8,35 100,15,35")]).stdout
