@@ -1,0 +1,72 @@
+import codec
+import ./ship
+
+type Form = plain | quoted_printable | base64 | attachment
+
+fn message(subject: Str, body: Str, form: Form) -> Text {
+  encoded = "Content-Transfer-Encoding: base64\n\n{codec.base64(body)}\n"
+  rest = match form {
+    :plain => "\n{body}"
+    :quoted_printable => "Content-Transfer-Encoding: quoted-printable\n\n{body.replace("=", "=3D")}"
+    :base64 => encoded
+    :attachment => "Content-Type: multipart/mixed; boundary=edge\n\n--edge\n\nSee the file.\n"
+      + "--edge\nContent-Disposition: attachment; filename=chunk\n{encoded}--edge--\n"
+  }
+
+  "From ship@example.org Thu Jan  7 06:00:00 2027\nSubject: {subject}\n{rest}\n"
+}
+
+fn delivery_of(file: Str) -> Delivery {
+  var delivery = Delivery {}
+  for mail in mbox.parse(file) { delivery.add_message(mail.bytes) }
+  delivery
+}
+
+const own_subject = "Cast 7 part 1 of 2"
+const own_sample = "5,20,35"
+const other_sample = "50,15,35"
+
+// The subjects of other parts.
+table Other   | subject: Str {
+  next_part   | "Cast 7 part 2 of 2"
+  next_cast   | "Cast 8 part 1 of 2"
+  other_total | "Cast 7 part 1 of 3"
+  unclear     | "Cast 7b part 1 of 2"
+  folded      | "R/V Petrel, cast\r\n 8 part 1 of 2"
+  encoded     | "=?utf-8?Q?Cast_8_part_1_of_2?="
+}
+
+// Expects every part to have the sample that was sent under its label.
+fn expect_nothing_misfiled(delivery: Delivery) {
+  for number, cast in delivery.casts {
+    for part in cast.parts {
+      is_own = number == 7 and part.place.number == 1 and part.place.total == 2
+      expect part.text.trim() == if is_own { own_sample } else { other_sample }
+    }
+  }
+}
+
+test "wherever a message is cut short, each part has the chunk that was sent for it" {
+  first = message(own_subject, ship.chunk(own_sample), each(Form.all))
+  second = message(each(Other.all).subject, ship.chunk(other_sample), each(Form.all))
+  for end in "From ".size..=first.size {
+    expect_nothing_misfiled(delivery_of(first[..end] + second))
+  }
+}
+
+test "a chunk that's quoted under another subject isn't taken for the message's own" {
+  own = each("", ship.chunk(own_sample))
+  quoted = "-----Original Message-----\n{each("Subject", "SUBJECT")}: {each(Other.all).subject}\n\n"
+  body = "{own}{quoted}{ship.chunk(other_sample)}"
+  delivery = delivery_of(message(own_subject, body, each(Form.all)))
+  expect_nothing_misfiled(delivery)
+  expect delivery.refusals.size == 1
+}
+
+test "a part may be forwarded, or sent as a reply" {
+  subject = each(own_subject, "Please resend cast 7", "Missing parts")
+  body = "-----Original Message-----\nSubject: {subject}\n\n{ship.chunk(own_sample)}"
+  delivery = delivery_of(message("Fwd: {own_subject}", body, each(Form.all)))
+  expect_nothing_misfiled(delivery)
+  expect delivery.intact_parts == 1 and delivery.refusals.is_empty()
+}
