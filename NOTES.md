@@ -31,6 +31,9 @@
 - Intact parts that disagree on the total hold the cast.
 - Each chunk in a message counts as a copy of the part that its subject names. HTML and attached
   emails aren't searched.
+- A message is refused whole, like a damaged copy, if another `Subject:` line in it names another
+  cast or part. That happens when it quotes such a message, or was cut short and runs on into the
+  next. An attached email's subject doesn't count.
 - A subject that names two casts or two parts is refused, even if one is written as `cast 7b`,
   `cast#8` or `part 3/3`. After `cast` or `part`, the words one to ten count, and so does any word
   with a digit, even a date. Cast 042 is cast 42.

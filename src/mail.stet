@@ -8,6 +8,7 @@ pub data Label { cast: CastNumber, place: Place }
 
 pub type Mail =
   | part(label: Label, chunks: List<Chunk>)
+  | mixed(label: Label, other_subject: Text)  // Its chunks may be those of another part.
   | unlabeled(subject: Text)  // It looks like a part, but doesn't say clearly which.
   | unrelated
 
@@ -16,8 +17,18 @@ pub fn read(bytes: [u8]) -> Mail {
   (message, _) = mime.parse(bytes, mime.Limits {})
   subject = message.headers.get_text("subject") else ""
   words = words_of(subject)
-  chunks = chunks_in(message)
-  if parse_label(words) is some(label) { return :part(label, chunks) }
+  texts = texts_in(message)
+  chunks = texts.flat_map(text => parts.find_chunks(text))
+  if parse_label(words) is some(label) {
+    // A checksum doesn't say whose chunk it is. A message that was cut short runs on into the next
+    // one, which shows in its bytes, and one that quotes another shows that in its text.
+    for other in raw_subjects(bytes, message) + texts.flat_map(text => subjects_in(text)) {
+      if label.is_contradicted_by(words_of(other)) { return :mixed(label, other) }
+    }
+
+    return :part(label, chunks)
+  }
+
   if not chunks.is_empty() or (words.has("cast") and words.has("part")) {
     return :unlabeled(subject)
   }
@@ -25,18 +36,49 @@ pub fn read(bytes: [u8]) -> Mail {
   :unrelated
 }
 
-fn chunks_in(message: mime.Part) -> List<Chunk> {
-  var chunks = List<Chunk>(), seen_starts = Set<Int>()
+// Decodes the sections that may have chunks.
+fn texts_in(message: mime.Part) -> List<Text> {
+  var texts = List<Text>(), seen_starts = Set<Int>()
   for section in message.body_parts("text/plain") + message.attachments() {
     // HTML only repeats the text in a mangled form, and an attached email has a subject of its own.
-    content_type = section.headers.content_type()
-    if content_type == "text/html" or content_type.starts_with("message/") { continue }
+    if section.headers.content_type() == "text/html" or is_email(section) { continue }
 
     // Text that has a file name is in both lists.
-    if seen_starts.add(section.body_start) { chunks += parts.find_chunks(section.text_lossy()) }
+    if seen_starts.add(section.body_start) { texts.push(section.text_lossy()) }
   }
 
-  chunks
+  texts
+}
+
+fn is_email(section: mime.Part) -> Bool { section.headers.content_type().starts_with("message/") }
+
+// The subjects anywhere in a message's bytes, except in the emails that are attached to it.
+fn raw_subjects(bytes: [u8], message: mime.Part) -> List<Text> {
+  var subjects = List<Text>(), start = 0
+  for section in message.attachments() {
+    if not is_email(section) { continue }
+    subjects += subjects_in(bytes[start..section.body_start])
+    start = section.end
+  }
+
+  subjects + subjects_in(bytes[start..])
+}
+
+// Reads each line that begins with "Subject:", along with the indented lines that continue it.
+fn subjects_in(bytes: [u8]) -> List<Text> {
+  var values = List<List<u8>>(), is_in_subject = false
+  for line in bytes.split('\n') {
+    if line.cut(':') is (name, some(value)) and name.equals_no_case_ascii("subject") {
+      values.push(copy value.trim_end())
+      is_in_subject = true
+    } else if is_in_subject and line.first() is some(' ' | '\t') {
+      values[values.size - 1].extend(line.trim_end())
+    } else {
+      is_in_subject = false
+    }
+  }
+
+  values.map(value => mime.decode_header_text(value.trim()))
 }
 
 const punctuation = ascii_set(",.:;#()[]")

@@ -1,7 +1,7 @@
 // The words that the scientist reads.
 import json
 import ./casts { Cast, Hold, Span }
-import ./mail { CastNumber }
+import ./mail { CastNumber, Label }
 import ./mailbox { Delivery, Refusal }
 import ./mixed_layer { Criterion }
 import ./profiles { Profile }
@@ -87,10 +87,15 @@ pub fn withdrawal_line(number: CastNumber) -> Text {
 
 pub fn refusal_line(refusal: Refusal) -> Text {
   reason = match refusal.reason {
-    :damaged(label, damage) =>
-      "cast {label.cast} part {label.place.number} of {label.place.total}: {damage.message()}"
+    :damaged(label, damage) => "{label_text(label)}: {damage.message()}"
+    :mixed(label, other) =>
+      "{label_text(label)}: it has another message in it, with the subject {json.quote(other)}"
     :unlabeled(subject) => "no clear \"cast C part K of N\" in the subject {json.quote(subject)}"
   }
 
   "message {refusal.message} refused: {reason}"
+}
+
+fn label_text(label: Label) -> Text {
+  "cast {label.cast} part {label.place.number} of {label.place.total}"
 }
