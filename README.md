@@ -30,8 +30,8 @@ if casts are held or parts are refused, 2 if the command couldn't be carried out
 couldn't be written.
 
 ## What the ship sends
-The subject has `cast 41` and `part 1 of 2`, in upper or lower case, among any other words. The chunk
-is in the plain text or in an attachment:
+The subject has `cast 41` and `part 1 of 2`, in upper or lower case, among any other words that
+don't name another cast or part. The chunk is in the plain text or in an attachment:
 
     # lines=3 crc32=5b227f5b
     2,18.42,35.61
@@ -50,10 +50,11 @@ gives no depth. Nothing is interpolated. Depths are worked out for 45° of latit
 up to 0.3% elsewhere.
 
 ## What's proved, and what's tested
-**Parts.** It's proved that a chunk is accepted exactly when it has the line count and checksum that
-its header gives, and that it's then added, unchanged, to the cast that its label names. An
-identical copy adds nothing. Finding the label, the chunks and the header's numbers in the mail is
-only tested.
+**Parts.** Once a message's label and chunks have been found, it's proved that a chunk is accepted
+exactly when it has the line count and checksum that its header gives, and that it's then added,
+unchanged, to the cast that the label names. An identical copy adds nothing. Only tested: finding
+the label, the chunks and the header's numbers in the mail, and that a chunk isn't another
+message's.
 
 **Held casts.** It's proved that:
 - A cast gets a profile only if each part from 1 to n is there in exactly one version, and they all
@@ -61,7 +62,8 @@ only tested.
 - The parts that are found to be missing or in conflict, and the totals that are found, are exactly
   the right ones, in order and with none twice. An incomplete cast is always given a reason.
 
-The words of the report, and which casts it covers, are only tested.
+Only tested: the words and numbers that the report prints, which casts it covers, and how many parts
+a cast is taken to have while none of them is intact.
 
 **Profiles.** It's proved that:
 - A profile is in strictly increasing pressure. Each of its samples is a line of one of the cast's
