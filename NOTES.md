@@ -3,17 +3,37 @@
 ## Open questions about the spec
 - **What does the ship send?** The spec gives no format, so README.md defines one: the "header" is
   the chunk's own first line, the checksum is CRC-32, and a sample is pressure, temperature and
-  salinity. The checksum doesn't cover the subject, so a part that's sent under a wrong number is
-  only noticed if it conflicts with another.
+  salinity.
+- **Should the header name the cast and the part too?** The checksum doesn't cover the subject, so a
+  part that's sent under a wrong number is only noticed if it conflicts with another. If part 1 is
+  sent again as part 2, the cast is finished with a hole in it and a wrong depth, and the only sign
+  is the count of repeated pressures. Until the header says more, we could hold a cast in which two
+  parts have the same samples.
+- **Which values mark a bad reading?** We know only those out of range, such as -999. Sea-Bird's
+  -9.990e-29 is rounded to 0 and believed, so one such reading can turn a depth of 99 m into 30 m.
+  We could hold the cast, or leave that sample out.
 - **What's the near-surface value, and the threshold?** We take the deepest sample in the top
-  10 dbar, and 0.03 kg/m3 of potential density. Both are options.
+  10 dbar, and 0.03 kg/m3 of potential density. Both are options. A reading in the air counts as a
+  sample, so if it's the only one in the top 10 dbar, the first one in the water is given as the
+  mixed-layer depth. We could ignore samples at 0 dbar or less, and give no depth.
 - **What if two samples have the same pressure?** We keep the one that was sent first, and report
-  how many were left out. Nothing is averaged, and an upcast isn't told from a downcast.
+  how many were left out. Nothing is averaged.
+- **Does the ship send the upcast too?** We assume not. If it does, the two are merged by pressure
+  with no warning, and 0.3 °C between them near the surface can turn a depth of 99 m into 20 m. We
+  could drop all that comes after the deepest sample.
 - **What if a conflicting part comes after its cast was finished?** We hold the cast again and remove
   its profile, just as if the part had come in time.
 - **How does a conflict end?** Only when the scientist discards the part, and it's read again.
 - **What if a finished cast's archive is lost for good?** `status`, and any `read` that mentions the
-  cast, stop until the file is restored. There's no command to start that cast afresh.
+  cast, stop until the file is restored. That `read` saves none of its day's mail. There's no command
+  to start the cast afresh, or to rebuild the archive from the mail.
+- **What if pending.json is deleted?** The folder looks like a new cruise. The held parts are gone,
+  `status` lists nothing, and a different version of a finished cast replaces its archive and its
+  profile with no warning. We could refuse a folder that has archives but no pending.json, but would
+  then need a command to rebuild it.
+- **Is mail ever forwarded by hand?** A part in an attached email is counted as unrelated, unless the
+  outer subject looks like a part's. Text that's sent as `format=flowed` fails its checksum if a
+  sample line begins with a space. We could read both.
 
 ## Rules that must always hold
 1. A cast is processed only when every part from 1 to n is there exactly once, with the right line
@@ -44,7 +64,9 @@
   then equal count as repeated.
 - A late duplicate leaves a finished cast's profile as it is, or writes it again if it's gone.
 - A run that's cut short may leave the profile of a cast that's still held. The next `read` or
-  `discard` that succeeds removes it.
+  `discard` that succeeds removes it. It may also leave the profile of a cast that `status` doesn't
+  list yet, or remove that of one that it still lists as finished. Reading the same mailbox again
+  mends those.
 - A discarded part comes back if its mailbox is read again. A cast whose parts were all discarded
   one by one is still held, with the largest total that its subjects gave.
 - A pending or archive file that can't be read stops the run before it finishes any cast, and is
