@@ -112,6 +112,39 @@ test "a message that was cut short doesn't take the next one's chunk" with scena
   })
 }
 
+const mixed_water = "2,18,35 10,18,35 20,18,35"
+const cooler_water = "30,18,35 40,15,35 50,14,35"
+
+const six_samples =
+  "mixed-layer depth 39.654 m (+0.03 kg/m3 from 9.914 m); 6 samples, 1.982 to 49.567 m"
+
+// Every part of a cast, last first.
+fn whole_cast(cast: Int, chunks: [Text]) -> List<Text> {
+  List.filled_by(chunks.size, i => ship.part(cast, i + 1, chunks.size, chunks[i])).reversed()
+}
+
+test "a part that's sent again under another number holds the cast" with scenarios {
+  with_tool(() => {
+    messages = whole_cast(7, [mixed_water, mixed_water, "100,10,35 150,9,35"])
+      + whole_cast(8, [mixed_water, "", cooler_water, ""])
+      + whole_cast(9, [mixed_water, "30,-999,35", "30,-999,35", mixed_water])
+      + [ship.part(10, 1, 3, mixed_water), ship.part(10, 2, 3, mixed_water)]
+    expect read(messages).stdout == """
+      cast 7: held: part 2 has the same samples as part 1
+      cast 8: {six_samples}
+      cast 9: held: part 3 has the same samples as part 2
+      cast 10: held: missing part 3 of 3
+
+      """
+    expect read_file("cruise/profiles/7.csv") is none
+
+    expect run_command("discard cruise 9").stdout == "cast 9: discarded\n"
+    expect run_command("discard cruise 7 --part 2").stdout == "cast 7: held: missing part 2 of 3\n"
+    expect read([ship.part(7, 2, 3, cooler_water)]).stdout
+      .starts_with("cast 7: mixed-layer depth 39.654 m ")
+  })
+}
+
 test "a repeated pressure is reported" with scenarios {
   with_tool(() => {
     expect read([upper(), ship.part(7, 2, 2, "10,5,35 30,19.8,35 100,15,35")]).stdout
