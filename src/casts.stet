@@ -177,6 +177,13 @@ pub fn Cast.profile(self) -> Profile fails Hold {
     }
   }
 
+  // Nor from a cast in which one chunk stands in for two parts.
+  claim if succeeds {
+    every a in @parts {
+      every b in @parts { a == b or a.text != b.text or a.text.is_empty() }
+    }
+  }
+
   // Each sample is a line of one of the parts.
   claim if succeeds {
     every sample in result.samples {
