@@ -4,11 +4,6 @@
 - **What does the ship send?** The spec gives no format, so README.md defines one: the "header" is
   the chunk's own first line, the checksum is CRC-32, and a sample is pressure, temperature and
   salinity.
-- **Should the header name the cast and the part too?** The checksum doesn't cover the subject, so a
-  part that's sent under a wrong number is only noticed if it conflicts with another. If part 1 is
-  sent again as part 2, the cast is finished with a hole in it and a wrong depth, and the only sign
-  is the count of repeated pressures. Until the header says more, we could hold a cast in which two
-  parts have the same samples.
 - **Which values mark a bad reading?** We know only those out of range, such as -999. Sea-Bird's
   -9.990e-29 is rounded to 0 and believed, so one such reading can turn a depth of 99 m into 30 m.
   We could hold the cast, or leave that sample out.
@@ -44,11 +39,14 @@
 5. The mixed-layer depth is the first depth past the threshold, and lies within the measured range.
 6. A part that was read is never lost, unless I discard it. The order of the mail, and how it's
    split between days, make no difference.
+7. No cast is finished from a chunk that stands in for two parts.
 
 ## Other rules
 - A damaged copy isn't a conflict. It's reported once and counts as missing, and its subject's total
   is used only while the cast has no intact part.
 - Intact parts that disagree on the total hold the cast.
+- A whole cast is held if two parts that aren't empty have identical sample lines. The report names
+  the first part that repeats an earlier one, and gives this reason before a bad line's.
 - Each chunk in a message counts as a copy of the part that its subject names. HTML and attached
   emails aren't searched.
 - A message is refused whole, like a damaged copy, if another `Subject:` line in it names another

@@ -163,7 +163,11 @@ fn Cast.parts_in_order(self) -> List<Part>? {
 }
 
 // Why a cast is held. `line` counts from the first sample of the part.
-pub type Hold = incomplete | bad_sample(part: Int, line: Int, error: SampleError) | no_samples
+pub type Hold =
+  | incomplete
+  | repeated(part: Int, earlier: Int)
+  | bad_sample(part: Int, line: Int, error: SampleError)
+  | no_samples
 
 pub fn Cast.profile(self) -> Profile fails Hold {
   claim (fails Hold.incomplete) == not @is_complete()
@@ -200,7 +204,16 @@ pub fn Cast.profile(self) -> Profile fails Hold {
     }
   }
 
-  // A complete cast is only held for a line that isn't a sample, or for having no lines.
+  // A complete cast is only held for a repeated chunk, for a line that isn't a sample, or for
+  // having no lines.
+  claim if fails Hold.repeated(number, earlier) {
+    earlier < number and any a in @parts {
+      any b in @parts {
+        a.place.number == number and b.place.number == earlier and repeats(a, b)
+      }
+    }
+  }
+
   claim if fails Hold.bad_sample(number, line, _) {
     any part in @parts { part.place.number == number and has_bad_line(part, line) }
   }
@@ -210,6 +223,9 @@ pub fn Cast.profile(self) -> Profile fails Hold {
   }
 
   ordered = @parts_in_order() else fail Hold.incomplete
+  prove every part in @parts { ordered[part.place.number - 1] == part }
+  if first_repeat(ordered) is some((at, earlier)) { fail Hold.repeated(at + 1, earlier + 1) }
+
   var samples = List<Sample>()
   for at, part in ordered {
     invariant every sample in samples {
@@ -223,8 +239,40 @@ pub fn Cast.profile(self) -> Profile fails Hold {
     samples += samples_of(part)
   }
 
-  prove every part in @parts { ordered[part.place.number - 1] == part }
   profiles.stitch(samples) else fail Hold.no_samples
+}
+
+spec fn repeats(part: Part, other: Part) -> Bool {
+  part.text == other.text and not part.text.is_empty()
+}
+
+spec fn has_no_repeat(ordered: [Part]) -> Bool {
+  every j in 0..ordered.size {
+    every i in 0..j { not repeats(ordered[j], ordered[i]) }
+  }
+}
+
+// Returns the positions of the first part that has an earlier one's samples, and of that one.
+fn first_repeat(ordered: [Part]) -> (Size, Size)? {
+  claim (result is none) == has_no_repeat(ordered)
+  claim if result is some((at, earlier)) {
+    earlier < at < ordered.size
+      and repeats(ordered[at], ordered[earlier])
+      and has_no_repeat(ordered[..at])
+  }
+
+  var positions = Map<Text, Size>()
+  for at, part in ordered {
+    invariant has_no_repeat(ordered[..at])
+    invariant every text, i in positions { i < at and ordered[i].text == text }
+    invariant every done in ordered[..at] { done.text.is_empty() or positions.has(done.text) }
+
+    if part.text.is_empty() { continue }
+    if positions.get(part.text) is some(earlier) { return (at, earlier) }
+    positions[part.text] = at
+  }
+
+  none
 }
 
 spec fn sample_in(line: Str) -> Sample? {

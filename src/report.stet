@@ -33,6 +33,7 @@ fn extent(profile: Profile) -> Text {
 fn hold_reason(cast: Cast, hold: Hold) -> Text {
   match hold {
     :incomplete => faults(cast).join("; ")
+    :repeated(part, earlier) => "part {part} has the same samples as part {earlier}"
     :bad_sample(part, line, error) => "part {part}, sample {line}: {error.message}"
     :no_samples => "its parts have no samples"
   }
