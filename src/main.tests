@@ -145,6 +145,26 @@ test "a part that's sent again under another number holds the cast" with scenari
   })
 }
 
+test "a reading that's flagged as bad holds the cast, and a real zero doesn't" with scenarios {
+  with_tool(() => {
+    flagged_salinity = ship.chunk_of("30,18,35\n40,15, -9.99E-29\n")
+    messages = [
+      ship.part(8, 1, 1, "2,18,35 10,18,35 30,-9.990e-29,35 100,12,35"),
+      ship.part(9, 1, 2, mixed_water),
+      ship.email("Cast 9 part 2 of 2", flagged_salinity),
+      ship.part(10, 1, 1, "-9.990e-29,18,35 10,18,35 40,15,35"),
+      ship.part(11, 1, 1, "0,0,33 10,-0.0,33 40,0.000e+00,34"),
+    ]
+    expect read(messages).stdout == """
+      cast 8: held: part 1, sample 3: the temperature is flagged as bad
+      cast 9: held: part 2, sample 2: the salinity is flagged as bad
+      cast 10: held: part 1, sample 1: the pressure is flagged as bad
+      cast 11: mixed-layer depth 39.654 m (+0.03 kg/m3 from 9.914 m); 3 samples, 0.000 to 39.654 m
+
+      """
+  })
+}
+
 test "a repeated pressure is reported" with scenarios {
   with_tool(() => {
     expect read([upper(), ship.part(7, 2, 2, "10,5,35 30,19.8,35 100,15,35")]).stdout

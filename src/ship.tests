@@ -2,7 +2,10 @@
 import crc
 
 pub fn chunk(samples: Str) -> Text {
-  text = samples.words().map(sample => "{sample}\n").join("")
+  chunk_of(samples.words().map(sample => "{sample}\n").join(""))
+}
+
+pub fn chunk_of(text: Str) -> Text {
   "# lines={text.count("\n")} crc32={crc.crc32(0, text).hex(8)}\n{text}"
 }
 
