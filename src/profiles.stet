@@ -12,6 +12,11 @@ pub table SampleError | message: Str {
 
 // Reads a line such as "10.5,18.2031,35.1200".
 pub fn Sample.parse(line: Str) -> Sample {
+  // Sea-Bird's flag for a bad value is never taken for a measurement.
+  claim if succeeds {
+    every column in line.split(',').list() { column.trim().to_float() != -9.990e-29 }
+  }
+
   [pressure, temperature, salinity] = line.split(',').list() else fail SampleError.not_three_values
   Sample {
     pressure: parse_pressure(pressure) else fail SampleError.bad_pressure,

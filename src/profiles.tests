@@ -12,6 +12,45 @@ test "what isn't a measurement is refused" {
   expect Sample.parse("5,10,{bad}") fails :bad_salinity
 }
 
+type Column = pressure | temperature | salinity
+type Shift = Int where -5 <= it <= 29
+type Zeros = Int where 0 <= it <= 25
+
+// Writes three digits times 10 to the -31. `shift` moves the decimal point, and `zeros` pads the
+// end.
+fn spelling(digits: Str, shift: Shift, zeros: Zeros) -> Text {
+  mantissa = if shift < 0 {
+    "{digits}{"0".repeat(-shift)}."
+  } else {
+    "0.{"0".repeat(shift)}{digits}"
+  }
+
+  exponent = if shift < 0 { shift - 31 } else { shift - 28 }
+  "{mantissa}{"0".repeat(zeros)}{if exponent == 0 { "" } else { "e{exponent}" }}"
+}
+
+fn line_with(column: Column, value: Str) -> Text {
+  Column.all.map(other => if other == column { "{value}" } else { "5" }).join(",")
+}
+
+test "the bad-value flag is refused in any column and any spelling" (shift: Shift, zeros: Zeros) {
+  column = each(Column.all)
+  flag = "{each("", " ")}-{spelling("999", shift, zeros).replace("e", each("e", "E"))}"
+  sample = Sample.parse(line_with(column, flag)) catch e {
+    expect e.message == "the {column.name} is flagged as bad"
+    return
+  }
+
+  panic("{flag} was read as {sample}")
+}
+
+test "any other tiny number is a measurement of 0" (shift: Shift, zeros: Zeros) {
+  column = each(Column.all)
+  (sign, digits) = each(("", "999"), ("-", "998"), ("-", "000"), ("", "000"))
+  expect Sample.parse(line_with(column, "{sign}{spelling(digits, shift, zeros)}"))
+    == Sample.parse(line_with(column, "0"))
+}
+
 test "a sample reads back exactly as it was written" (sample: Sample) {
   expect Sample.parse("{sample.pressure},{sample.temperature},{sample.salinity}") == sample
 }
