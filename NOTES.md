@@ -4,9 +4,6 @@
 - **What does the ship send?** The spec gives no format, so README.md defines one: the "header" is
   the chunk's own first line, the checksum is CRC-32, and a sample is pressure, temperature and
   salinity.
-- **Which values mark a bad reading?** We know only those out of range, such as -999. Sea-Bird's
-  -9.990e-29 is rounded to 0 and believed, so one such reading can turn a depth of 99 m into 30 m.
-  We could hold the cast, or leave that sample out.
 - **What's the near-surface value, and the threshold?** We take the deepest sample in the top
   10 dbar, and 0.03 kg/m3 of potential density. Both are options. A reading in the air counts as a
   sample, so if it's the only one in the top 10 dbar, the first one in the water is given as the
@@ -39,7 +36,7 @@
 5. The mixed-layer depth is the first depth past the threshold, and lies within the measured range.
 6. A part that was read is never lost, unless I discard it. The order of the mail, and how it's
    split between days, make no difference.
-7. No cast is finished from a chunk that stands in for two parts.
+7. No cast is finished from a chunk that stands in for two parts, or from a flagged reading.
 
 ## Other rules
 - A damaged copy isn't a conflict. It's reported once and counts as missing, and its subject's total
@@ -56,7 +53,8 @@
   `cast#8` or `part 3/3`. After `cast` or `part`, the words one to ten count, and so does any word
   with a digit, even a date. Cast 042 is cast 42.
 - A whole cast is still held if it has no samples, or a line that isn't a measurement: -20 to
-  12000 dbar, -5 to 45 °C and a salinity of 0 to 50. A corrected part conflicts with the bad one, so
+  12000 dbar, -5 to 45 °C and a salinity of 0 to 50. Nor is Sea-Bird's bad-value flag, -9.990e-29,
+  in any column or spelling, though a real zero is. A corrected part conflicts with the bad one, so
   discard that first.
 - Pressure is rounded to 3 places, and temperature, salinity and density to 4. Pressures that are
   then equal count as repeated.

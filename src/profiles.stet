@@ -8,6 +8,9 @@ pub table SampleError | message: Str {
   bad_pressure        | "the pressure isn't a number from -20 to 12000"
   bad_temperature     | "the temperature isn't a number from -5 to 45"
   bad_salinity        | "the salinity isn't a number from 0 to 50"
+  flagged_pressure    | "the pressure is flagged as bad"
+  flagged_temperature | "the temperature is flagged as bad"
+  flagged_salinity    | "the salinity is flagged as bad"
 }
 
 // Reads a line such as "10.5,18.2031,35.1200".
@@ -25,13 +28,26 @@ pub fn Sample.parse(line: Str) -> Sample {
   }
 }
 
-fn parse_pressure(text: Str) -> Pressure? { Pressure.of(try parse_rounded<Decibars>(text)) }
-fn parse_temperature(text: Str) -> Temperature? { Temperature.of(try parse_rounded<Reading>(text)) }
-fn parse_salinity(text: Str) -> Salinity? { Salinity.of(try parse_rounded<Reading>(text)) }
+fn parse_pressure(text: Str) -> Pressure? {
+  Pressure.of(try parse_rounded<Decibars>(text, :flagged_pressure))
+}
 
-// Software often prints more places than an instrument can measure, so those are rounded off.
-fn parse_rounded<D: Decimal>(text: Str) -> D? {
-  D.from_float(try text.trim().to_float(), :half_even)
+fn parse_temperature(text: Str) -> Temperature? {
+  Temperature.of(try parse_rounded<Reading>(text, :flagged_temperature))
+}
+
+fn parse_salinity(text: Str) -> Salinity? {
+  Salinity.of(try parse_rounded<Reading>(text, :flagged_salinity))
+}
+
+const bad_value_flag = -9.990e-29
+
+// Software often prints more places than an instrument can measure, so those are rounded off. That
+// would turn the flag into 0, so it's looked for first.
+fn parse_rounded<D: Decimal>(text: Str, if_flagged: SampleError) -> D? {
+  number = try text.trim().to_float()
+  if number == bad_value_flag { fail if_flagged }
+  D.from_float(number, :half_even)
 }
 
 pub fn Sample.depth(self) -> Meters { seawater.depth(@pressure) }
