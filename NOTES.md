@@ -56,6 +56,9 @@
   12000 dbar, -5 to 45 °C and a salinity of 0 to 50. Nor is Sea-Bird's bad-value flag, -9.990e-29,
   in any column or spelling, though a real zero is. A corrected part conflicts with the bad one, so
   discard that first.
+- A cast that an earlier release finished from a repeated chunk or a flagged reading is reported as
+  held, and can be discarded. It loses its profile at the next `read` that mentions it. Until then,
+  `status` lists it and other `read`s don't.
 - Pressure is rounded to 3 places, and temperature, salinity and density to 4. Pressures that are
   then equal count as repeated.
 - A late duplicate leaves a finished cast's profile as it is, or writes it again if it's gone.

@@ -110,7 +110,9 @@ fn read_mailbox(folder: Path, file: Path?, criterion: Criterion) -> Text {
 
   store.commit()
   for number in finished {
-    if not store.is_finished(number) { io.print_error(report.withdrawal_line(number)) }
+    if not store.is_finished(number) {
+      io.print_error(report.withdrawal_line(number, store.cast(number)))
+    }
   }
 
   io.print_error(report.summary_line(delivery, new_parts))
@@ -130,10 +132,14 @@ fn discard(folder: Path, number: CastNumber, part: Ordinal?, criterion: Criterio
   claim before Store.forget(from, _) { part is none and not from.is_finished(number) }
   claim before Store.discard(_, _, dropped) { part == dropped }
   claim before Store.commit(saved) {
-    any Store.open(_) returned opened { saved.differs_only_in(opened, number) }
+    any Store.open(_) returned opened {
+      saved.differs_only_in(opened, number)
+        and (not opened.is_finished(number) or store.is_unusable(number))
+    }
   }
 
   var store = Store.open(folder)
+  store.recheck(number)
   if not store.held_numbers().has(number) { fail error.other("cast {number} isn't held") }
 
   part_number = part else {

@@ -1,4 +1,6 @@
 // These tests run the real main on a simulated machine.
+import crc
+import json
 import server/scenarios {
   CommandResult, check_all_or_nothing, check_concurrent, power_loss, read_file, remove_file,
   run_command, write_file,
@@ -233,6 +235,58 @@ test "a late conflict holds a finished cast again" with scenarios {
     expect result.stdout == "cast 7: held: conflicting copies of part 2\n"
     expect result.stderr.starts_with("cast 7 was finished, but a new part conflicts with it")
     expect read_file("cruise/profiles/7.csv") is none
+  })
+}
+
+// Cast 7, as a release that didn't look for these faults finished it.
+table OldCast | second_part: Str   | reason: Str {
+  repeated    | "2,18,35"          | "part 2 has the same samples as part 1"
+  flagged     | "30,-9.990e-29,35" | "part 2, sample 1: the temperature is flagged as bad"
+}
+
+fn OldCast.save(self) {
+  var parts = List<Text>()
+  for at, text in ["2,18,35\n", "{@second_part}\n"] {
+    place = `{"number": K, "total": 2}`.replace("K", "{at + 1}")
+    header = `{"lines": 1, "crc32": C}`.replace("C", "{crc.crc32(0, text)}")
+    parts.push("\{\"place\": {place}, \"header\": {header}, \"text\": {json.quote(text)}}")
+  }
+
+  archive = `{"number": 7, "cast": {"parts": [PARTS], "announced": 2}}`
+  write_file("cruise/archive/7.json", archive.replace("PARTS", parts.join(", ")))
+  write_file("cruise/profiles/7.csv", "the old profile")
+  write_file("cruise/pending.json", `{"casts": [[7, "finished"]]}`)
+}
+
+test "a cast that was finished from a repeat or a flag is held now" with scenarios {
+  cast = each(OldCast.all)
+  with_tool(() => {
+    cast.save()
+    held = "cast 7: held: {cast.reason}\n"
+    expect run_command("status cruise") == CommandResult { stdout: held }
+    expect read([]).stdout == ""
+    expect saved_file("profiles/7.csv") == "the old profile"
+
+    expect read([ship.part(7, 1, 2, "2,18,35")]) == CommandResult {
+      stdout: held,
+      stderr: "cast 7 was finished, but is now held, so its profile is removed\n"
+        + "1 message: 0 new parts, 1 duplicate, 0 refused, 0 unrelated\n",
+    }
+
+    expect read_file("cruise/profiles/7.csv") is none
+    expect read([]).stdout == held
+  })
+}
+
+test "a cast that was finished, but is held now, can be discarded" with scenarios {
+  cast = each(OldCast.all)
+  (option, line) = each(("", "discarded"), ("--part 2", "held: missing part 2 of 2"))
+  with_tool(() => {
+    cast.save()
+    expect run_command("discard cruise 7 {option}") == CommandResult { stdout: "cast 7: {line}\n" }
+    expect read_file("cruise/profiles/7.csv") is none
+    expect read(whole_cast(7, ["2,18,35", "30,15,35"])).stdout
+      .starts_with("cast 7: mixed-layer depth 29.741 m ")
   })
 }
 

@@ -82,8 +82,9 @@ pub fn summary_line(delivery: Delivery, new_parts: Int) -> Text {
   "{delivery.messages.with_noun("message", "messages")}: {counts.join(", ")}"
 }
 
-pub fn withdrawal_line(number: CastNumber) -> Text {
-  "cast {number} was finished, but a new part conflicts with it, so its profile is removed"
+pub fn withdrawal_line(number: CastNumber, cast: Cast) -> Text {
+  reason = if cast.is_whole() { "is now held" } else { "a new part conflicts with it" }
+  "cast {number} was finished, but {reason}, so its profile is removed"
 }
 
 pub fn refusal_line(refusal: Refusal) -> Text {

@@ -36,6 +36,13 @@ spec fn is_archived(number: CastNumber, cast: Cast) -> Bool {
     }
 }
 
+// Whether this run has read the cast's archive, and no profile can be made from it.
+pub spec fn is_unusable(number: CastNumber) -> Bool {
+  any Store.read_archive(_, asked) returned saved {
+    asked == number and not (saved.profile() succeeds)
+  }
+}
+
 // Whether all of these parts will be on disk after a commit.
 pub spec fn Store.keeps(self, number: CastNumber, cast: Cast) -> Bool {
   match @pending.casts.get(number) {
@@ -145,6 +152,20 @@ pub fn Store.add(edit self, number: CastNumber, arrived: Cast) -> (Cast, Int) {
 
   @put(number, cast)
   (cast, new_parts)
+}
+
+// Holds a cast that an earlier release finished, if it can't be processed by today's rules.
+pub fn Store.recheck(edit self, number: CastNumber) {
+  claim @differs_only_in(old self, number)
+  claim @has_lost_nothing(old self, number)
+  claim @has_same_entry(old self, number) or is_unusable(number)
+
+  if not @is_finished(number) { return }
+  cast = @read_archive(number)
+  _ = cast.profile() catch _ {
+    @pending.casts[number] = :held(cast)
+    return
+  }
 }
 
 // Drops every copy of a held cast's part, and returns the rest. Returns none if there was no copy.
