@@ -167,6 +167,30 @@ test "a reading that's flagged as bad holds the cast, and a real zero doesn't" w
   })
 }
 
+test "a reading in the air stays in the profile, but isn't the near-surface one" with scenarios {
+  with_tool(() => {
+    deeper = "15,18,35 30,18,35 60,14,35"
+    messages = [
+      ship.part(1, 1, 1, "0.2,22,0.01 {deeper}"),
+      ship.part(2, 1, 1, "-0.3,22,0 5,18,35 {deeper}"),
+      ship.part(3, 1, 1, "0,18,35 {deeper}"),
+      ship.part(4, 1, 1, "1,18,0.5 15,18,0.5 60,14,0.5"),
+    ]
+    no_depth = "no mixed-layer depth (only readings in the air in the top"
+    depth = "mixed-layer depth 59.479 m (+0.03 kg/m3 from"
+    expect read(messages).stdout == """
+      cast 1: {no_depth} 10 dbar); 4 samples, 0.198 to 59.479 m
+      cast 2: {depth} 4.957 m); 5 samples, -0.297 to 59.479 m
+      cast 3: {depth} 0.000 m); 4 samples, 0.000 to 59.479 m
+      cast 4: {depth} 0.991 m); 3 samples, 0.991 to 59.479 m
+
+      """
+    expect saved_file("profiles/1.csv").lines()[1].starts_with("0.200,0.198,22.0000,0.0100,")
+    expect run_command("status cruise --near-surface 2.5").stdout.lines()[1]
+      == "cast 2: {no_depth} 2.5 dbar); 5 samples, -0.297 to 59.479 m"
+  })
+}
+
 test "a repeated pressure is reported" with scenarios {
   with_tool(() => {
     expect read([upper(), ship.part(7, 2, 2, "10,5,35 30,19.8,35 100,15,35")]).stdout
