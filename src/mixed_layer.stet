@@ -13,6 +13,8 @@ pub type MixedLayer =
   | not_reached(reference: Sample)  // The cast ends before the water is dense enough.
   | starts_too_deep
 
+spec fn is_air(sample: Sample) -> Bool { sample.pressure < 1 and sample.salinity < 2 }
+
 spec fn is_reference(profile: Profile, criterion: Criterion, reference: Sample) -> Bool {
   profile.samples.has(reference)
     and reference.pressure <= criterion.near_surface
@@ -43,6 +45,12 @@ pub fn find(profile: Profile, criterion: Criterion) -> MixedLayer {
 
   // Whatever the criterion, nobody is given a depth that the instrument didn't pass through.
   claim if result is :found(depth, _) { profile.top().depth() <= depth <= profile.bottom().depth() }
+
+  // Nor one that's measured from a reading in the air, or at one.
+  claim if result is :found(depth, reference) {
+    not is_air(reference)
+      and any base in profile.samples { base.depth() == depth and not is_air(base) }
+  }
 
   samples = profile.samples
   at = samples.find_last_where(sample => sample.pressure <= criterion.near_surface)

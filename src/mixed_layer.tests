@@ -33,3 +33,14 @@ test "no depth is made up for a cast that's too short, or that starts too deep" 
   expect find(profile_of("5,20,35"), usual) == :not_reached(Sample.parse("5,20,35"))
   expect find(profile_of("10.001,20,35 100,10,35"), usual) == :starts_too_deep
 }
+
+test "a reading in the air isn't the bottom of the layer, even if it's denser than the water" {
+  expect find(profile_of("0.2,30,2 0.5,4,1.9 15,30,2 20,10,20"), usual)
+    == :found(19.828, Sample.parse("0.2,30,2"))
+}
+
+test "a reading is in the air only if it's both under 1 dbar and under a salinity of 2" {
+  water = each("1,20,1.9999", "0.999,20,2", "-0.5,20,35")
+  expect find(profile_of(water), usual) == :not_reached(Sample.parse(water))
+  expect find(profile_of("0.999,20,1.9999 20,20,35"), usual) is not :found(_, _)
+}
