@@ -4,10 +4,6 @@
 - **What does the ship send?** The spec gives no format, so README.md defines one: the "header" is
   the chunk's own first line, the checksum is CRC-32, and a sample is pressure, temperature and
   salinity.
-- **What's the near-surface value, and the threshold?** We take the deepest sample in the top
-  10 dbar, and 0.03 kg/m3 of potential density. Both are options. A reading in the air counts as a
-  sample, so if it's the only one in the top 10 dbar, the first one in the water is given as the
-  mixed-layer depth. We could ignore samples at 0 dbar or less, and give no depth.
 - **What if two samples have the same pressure?** We keep the one that was sent first, and report
   how many were left out. Nothing is averaged.
 - **Does the ship send the upcast too?** We assume not. If it does, the two are merged by pressure
@@ -33,10 +29,12 @@
 2. Any other cast is held, has no profile, and exactly its missing parts are listed.
 3. A second copy of a part changes nothing if it's identical, and holds the cast if it isn't.
 4. A profile has only samples that the ship sent, in strictly increasing pressure.
-5. The mixed-layer depth is the first depth past the threshold, and lies within the measured range.
+5. The mixed-layer depth is the first depth in the water past the threshold, and lies within the
+   measured range.
 6. A part that was read is never lost, unless I discard it. The order of the mail, and how it's
    split between days, make no difference.
 7. No cast is finished from a chunk that stands in for two parts, or from a flagged reading.
+8. No depth is measured from a reading in the air.
 
 ## Other rules
 - A damaged copy isn't a conflict. It's reported once and counts as missing, and its subject's total

@@ -49,6 +49,9 @@ down to `--near-surface`, 10 dbar by default. If either sample is lacking, the r
 gives no depth. Nothing is interpolated. Depths are worked out for 45° of latitude, and are off by
 up to 0.3% elsewhere.
 
+A sample with a pressure under 1 dbar and a salinity under 2 is in the air. It stays in the profile,
+but is never either of those two samples.
+
 ## What's proved, and what's tested
 **Parts.** Once a message's label and chunks have been found, it's proved that a chunk is accepted
 exactly when it has the line count and checksum that its header gives, and that it's then added,

@@ -42,5 +42,5 @@ test "a reading in the air isn't the bottom of the layer, even if it's denser th
 test "a reading is in the air only if it's both under 1 dbar and under a salinity of 2" {
   water = each("1,20,1.9999", "0.999,20,2", "-0.5,20,35")
   expect find(profile_of(water), usual) == :not_reached(Sample.parse(water))
-  expect find(profile_of("0.999,20,1.9999 20,20,35"), usual) is not :found(_, _)
+  expect find(profile_of("0.999,20,1.9999 20,20,35"), usual) == :only_air
 }

@@ -13,13 +13,12 @@ pub fn cast_line(number: CastNumber, cast: Cast, criterion: Criterion) -> Text {
 
 fn mixed_layer_text(profile: Profile, criterion: Criterion) -> Text {
   rise = "+{criterion.threshold.text().without_trailing_zeros()} kg/m3"
+  top = "the top {criterion.near_surface.text().without_trailing_zeros()} dbar"
   match mixed_layer.find(profile, criterion) {
     :found(depth, reference) => "mixed-layer depth {depth} m ({rise} from {reference.depth()} m)"
     :not_reached(reference) => "no mixed-layer depth (never {rise} from {reference.depth()} m)"
-    :starts_too_deep => {
-      limit = criterion.near_surface.text().without_trailing_zeros()
-      "no mixed-layer depth (no sample in the top {limit} dbar)"
-    }
+    :starts_too_deep => "no mixed-layer depth (no sample in {top})"
+    :only_air => "no mixed-layer depth (only readings in the air in {top})"
   }
 }
 
