@@ -328,6 +328,22 @@ test "a damaged pending file is neither used nor replaced" with scenarios {
   })
 }
 
+const no_pending_file = "casts: pending.json is missing, but the folder has archived casts; "
+  + "restore it or read the mail into a new folder\n"
+
+test "a deleted pending file doesn't let another version replace a finished cast" with scenarios {
+  with_tool(() => {
+    _ = read([upper(), lower(), ship.part(8, 1, 2, "5,20,35")])
+    (pending, profile) = (saved_file("pending.json"), saved_file("profiles/7.csv"))
+    remove_file("cruise/pending.json")
+    expect read([upper(), other_lower()]) == CommandResult { exit_code: 2, stderr: no_pending_file }
+    expect saved_file("profiles/7.csv") == profile
+
+    write_file("cruise/pending.json", pending)
+    expect run_command("status cruise").stdout == "{finished}cast 8: held: missing part 2 of 2\n"
+  })
+}
+
 // Expects every command that needs cast 7's archive to stop, and to change none of its files.
 fn expect_unreadable_archive() {
   files = ["cruise/pending.json", "cruise/archive/7.json", "cruise/profiles/7.csv"]
