@@ -2,8 +2,8 @@
 import crc
 import json
 import server/scenarios {
-  CommandResult, check_all_or_nothing, check_concurrent, power_loss, read_file, remove_file,
-  run_command, write_file,
+  CommandResult, check_all_or_nothing, check_concurrent, main_host, power_loss, read_file,
+  remove_file, run_command, write_file,
 }
 import ./ship
 
@@ -513,6 +513,43 @@ test "after a crash, the next run leaves no profile of a held or discarded cast"
 
       expect (read_file("cruise/profiles/{cast}.csv") is not none) == is_finished
     }
+  })
+}
+
+fn all_files() -> Map<Text, List<u8>> { main_host().edit_disk(disk => copy disk.files) }
+
+test "no command does anything in a folder that has archives but no pending file" with scenarios {
+  set_time_limit(120s)
+  (earlier, next) = (each(Invocation.all), each(Invocation.all))
+  with_cruise(() => {
+    _ = run_command(earlier.arguments)
+    remove_file("cruise/pending.json")
+    files = all_files()
+    expect run_command(next.arguments) == CommandResult { exit_code: 2, stderr: no_pending_file }
+    expect all_files() == files
+  })
+}
+
+test "a folder with other files, but no cast's archive, is a new cruise" with scenarios {
+  with_tool(() => {
+    write_file("cruise/{each("7.json", "archive/.7.json", "archive/notes.json", "archive/7")}", "")
+    files = all_files()
+    expect run_command("status cruise") == CommandResult {}
+    expect all_files() == files
+    expect read([upper(), lower()]).stdout == finished
+  })
+}
+
+test "a first read can be run again, wherever it was cut short" with scenarios {
+  set_time_limit(120s)
+  with_tool(() => {
+    write_file("first", upper() + lower() + ship.part(8, 1, 2, "5,20,35"))
+    simulate(() => { _ = run_command("read cruise first") })
+
+    expected = "{finished}cast 8: held: missing part 2 of 2\n"
+    expect run_command("read cruise first").stdout == expected
+    power_loss()
+    expect run_command("status cruise") == CommandResult { stdout: expected }
   })
 }
 
