@@ -15,10 +15,6 @@
 - **What if a finished cast's archive is lost for good?** `status`, and any `read` that mentions the
   cast, stop until the file is restored. That `read` saves none of its day's mail. There's no command
   to start the cast afresh, or to rebuild the archive from the mail.
-- **What if pending.json is deleted?** The folder looks like a new cruise. The held parts are gone,
-  `status` lists nothing, and a different version of a finished cast replaces its archive and its
-  profile with no warning. We could refuse a folder that has archives but no pending.json, but would
-  then need a command to rebuild it.
 - **Is mail ever forwarded by hand?** A part in an attached email is counted as unrelated, unless the
   outer subject looks like a part's. Text that's sent as `format=flowed` fails its checksum if a
   sample line begins with a space. We could read both.

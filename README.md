@@ -25,6 +25,9 @@ Use one folder for each cruise. Held casts wait in its pending.json, which also 
 ones, so don't delete it. A finished cast's profile is in profiles/CAST.csv, and its parts are in
 archive/. If a run is cut short, run it again.
 
+In a folder that has a cast's archive but no pending.json, every command stops and changes nothing.
+Restore that file, or read the mail into a new folder.
+
 The lines about casts go to standard output, and the rest to standard error. The exit code is 0 even
 if casts are held or parts are refused, 2 if the command couldn't be carried out, and 3 if its report
 couldn't be written.

@@ -40,10 +40,14 @@ claim never uses files except [
   files.read,
   io.make_folders,
   Store.open,
+  Store.ensure_pending_file,
   Store.save_finished,
   Store.forget,
   Store.commit,
 ]
+
+// No run leaves an archive without a pending.json, which would get the folder refused.
+claim before Store.save_finished(_, _, _, _) { Store.ensure_pending_file returned _ }
 
 // A finished cast's archive is only replaced by one that has all of its parts.
 claim before Store.save_finished(saving, number, cast, _) {

@@ -6,7 +6,8 @@
 //
 // A run saves pending.json last, and trusts a cast's archive only if that says it's finished. So a
 // run that's cut short loses nothing, and can be repeated. It may leave the profile of a cast
-// that's still held, which the next commit removes.
+// that's still held, which the next commit removes. A new folder gets an empty pending.json before
+// its first archive, so an archive without that file means that it was lost.
 import io
 import json { Json }
 import ./casts { Cast }
@@ -26,6 +27,15 @@ pub data Unreadable { file: Text, reason: Text }
 
 Unreadable is Shown {
   fn text(self) -> Text { "{@file} can't be read: {@reason}" }
+}
+
+pub data LostPending {}
+
+LostPending is Shown {
+  fn text(self) -> Text {
+    "pending.json is missing, but the folder has archived casts; "
+      + "restore it or read the mail into a new folder"
+  }
 }
 
 // Whether this run has read or saved an archive of the cast that has all of these parts.
@@ -87,6 +97,7 @@ pub fn Store.open(folder: Path) -> Store {
   lock = io.lock("{folder}/")
   io.sync(folder)  // A run that was cut short may have saved pending.json, but not durably.
   saved = io.read("{folder}/pending.json") catch io.Error { reason: :missing, .. } {
+    if has_archive(folder) { fail LostPending {} }
     return Store { folder, pending: Pending {}, lock }
   }
 
@@ -95,6 +106,14 @@ pub fn Store.open(folder: Path) -> Store {
   }
 
   Store { folder, pending, lock }
+}
+
+fn has_archive(folder: Path) -> Bool {
+  names = io.list_names("{folder}/archive") catch io.Error { reason: :missing | :not_folder, .. } {
+    return false
+  }
+
+  names.any(name => name.strip_suffix(".json")?.parse_digits(10) is not none)
 }
 
 pub fn Store.numbers(self) -> List<CastNumber> { @pending.casts.keys() }
@@ -204,8 +223,22 @@ fn Store.put(edit self, number: CastNumber, cast: Cast) {
   // A cast that stays finished has the same parts as before, since any new one would conflict.
   if @is_finished(number) and io.exists(@profile_path(number)) { return }
 
+  @ensure_pending_file()
   @save_finished(number, cast, profile)
   @pending.casts[number] = :finished
+}
+
+fn Store.ensure_pending_file(self) {
+  claim before io.save(path, _, _) {
+    path == @pending_path() and any io.exists(asked) returned false { asked == path }
+  }
+
+  claim if succeeds {
+    (any io.exists(path) returned true { path == @pending_path() })
+      or any io.save(path, _, _) returned _ { path == @pending_path() }
+  }
+
+  if not io.exists(@pending_path()) { io.save(@pending_path(), pending_text(Pending {})) }
 }
 
 fn Store.save_finished(self, number: CastNumber, cast: Cast, profile: Profile) {
@@ -256,16 +289,16 @@ pub fn Store.commit(self) {
 
   claim if succeeds {
     any io.save(path, bytes, _) returned _ {
-      path == @pending_path() and bytes == @pending_text().bytes
+      path == @pending_path() and bytes == pending_text(@pending).bytes
     }
   }
 
   for number in @held_numbers() { io.remove(@profile_path(number), durable: false) }
   io.sync("{@folder}/profiles")
-  io.save(@pending_path(), @pending_text())
+  io.save(@pending_path(), pending_text(@pending))
 }
 
-fn Store.pending_text(self) -> Text { json.pretty(json.encode(@pending)) }
+fn pending_text(pending: Pending) -> Text { json.pretty(json.encode(pending)) }
 
 fn Store.pending_path(self) -> Path { "{@folder}/pending.json" }
 fn Store.archive_path(self, number: CastNumber) -> Path { "{@folder}/archive/{number}.json" }
