@@ -406,6 +406,29 @@ test "an archive from before numbers were saved is still read" with scenarios {
   })
 }
 
+test "a cast whose archive is lost hides no other, and can be read afresh" with scenarios {
+  with_tool(() => {
+    first = whole_cast(1, [mixed_water, cooler_water])
+    _ = read(first + [upper(), lower(), ship.part(8, 1, 2, mixed_water)])
+    remove_file("cruise/archive/1.json")
+    held = "cast 8: held: missing part 2 of 2\n"
+    cause = `casts: archive/1.json can't be read: "cruise/archive/1.json": no such file or folder`
+    expect run_command("status cruise") == CommandResult {
+      exit_code: 2,
+      stdout: "cast 1: its archive can't be read\n{finished}{held}",
+      stderr: "{cause}\n",
+    }
+
+    expect read(first) == CommandResult {
+      exit_code: 2,
+      stderr: "{cause}; restore the archive or discard the cast\n",
+    }
+
+    expect run_command("discard cruise 1") == CommandResult { stdout: "cast 1: discarded\n" }
+    expect read(first).stdout == "cast 1: {six_samples}\n{held}"
+  })
+}
+
 test "a run that stops at a damaged archive finishes no other cast" with scenarios {
   with_tool(() => {
     _ = read([ship.part(1, 1, 2, "5,20,35"), upper(), lower()])
