@@ -429,6 +429,60 @@ test "a cast whose archive is lost hides no other, and can be read afresh" with 
   })
 }
 
+// One that's only `denied` can't be read just now, but may well be sound.
+type ArchiveState = sound | missing | emptied | cut_short | altered | another_casts | denied
+
+fn ArchiveState.apply(self, cast: Int) {
+  (path, saved) = ("cruise/archive/{cast}.json", saved_file("archive/{cast}.json"))
+  match self {
+    :sound => {}
+    :missing => remove_file(path)
+    :emptied => write_file(path, "")
+    :cut_short => write_file(path, saved[..saved.size / 2])
+    :altered => write_file(path, saved.replace("40,15", "40,16"))
+    :another_casts => write_file(path, saved.replace(": {cast},", ": 9,"))
+    :denied => main_host().edit_disk(disk => disk.denied.push(path))
+  }
+}
+
+test "each cast is reported and discarded by the state of its own archive" (
+  states: [ArchiveState; 3],
+) with scenarios {
+  set_time_limit(120s)
+  with_tool(() => {
+    casts = [4, 5, 6]
+    _ = read(casts.flat_map(cast => whole_cast(cast, [mixed_water, cooler_water])))
+    var expected = "", causes = List<Text>()
+    for at, cast in casts {
+      states[at].apply(cast)
+      is_sound = states[at] == :sound
+      expected.add(
+        "cast {cast}: {if is_sound { six_samples } else { "its archive can't be read" }}\n"
+      )
+      if not is_sound { causes.push("casts: archive/{cast}.json") }
+    }
+
+    status = run_command("status cruise")
+    expect status.stdout == expected and status.exit_code == if causes.is_empty() { 0 } else { 2 }
+    expect status.stderr.lines().map(line => "{line.cut_text(" can't be read: ").0}") == causes
+
+    for at, cast in casts {
+      files = all_files()
+      expect run_command("discard cruise {cast} --part 1").exit_code == 2 and all_files() == files
+
+      result = run_command("discard cruise {cast}")
+      if states[at] is :sound | :denied {
+        expect result.exit_code == 2 and all_files() == files
+      } else {
+        expect result == CommandResult { stdout: "cast {cast}: discarded\n" }
+        expect read_file("cruise/profiles/{cast}.csv") is none
+        expect read(whole_cast(cast, [mixed_water])).stdout
+          .starts_with("cast {cast}: no mixed-layer")
+      }
+    }
+  })
+}
+
 test "a run that stops at a damaged archive finishes no other cast" with scenarios {
   with_tool(() => {
     _ = read([ship.part(1, 1, 2, "5,20,35"), upper(), lower()])
@@ -513,6 +567,15 @@ test "a crash or a failing disk loses no part" with scenarios {
   set_time_limit(120s)
   run = each(Invocation.finishing, :conflicting, :discard_part, :discard_cast)
   with_cruise(() => check_all_or_nothing(run.arguments, reads: ["status cruise"]))
+}
+
+test "a crash or a failing disk never lets a sound archive's cast be discarded" with scenarios {
+  set_time_limit(120s)
+  with_cruise(() => {
+    simulate(() => { _ = run_command("discard cruise 7") })
+    expect run_command("status cruise").stdout.starts_with(finished)
+    expect read_file("cruise/profiles/7.csv") is not none
+  })
 }
 
 test "after a crash, the next run leaves no profile of a held or discarded cast" with scenarios {
