@@ -12,9 +12,6 @@
 - **What if a conflicting part comes after its cast was finished?** We hold the cast again and remove
   its profile, just as if the part had come in time.
 - **How does a conflict end?** Only when the scientist discards the part, and it's read again.
-- **What if a finished cast's archive is lost for good?** `status`, and any `read` that mentions the
-  cast, stop until the file is restored. That `read` saves none of its day's mail. There's no command
-  to start the cast afresh, or to rebuild the archive from the mail.
 - **Is mail ever forwarded by hand?** A part in an attached email is counted as unrelated, unless the
   outer subject looks like a part's. Text that's sent as `format=flowed` fails its checksum if a
   sample line begins with a space. We could read both.
@@ -31,6 +28,8 @@
    split between days, make no difference.
 7. No cast is finished from a chunk that stands in for two parts, or from a flagged reading.
 8. No depth is measured from a reading in the air.
+9. A lost archive never hides another cast's result, and a finished cast with a sound archive can't
+   be discarded.
 
 ## Other rules
 - A damaged copy isn't a conflict. It's reported once and counts as missing, and its subject's total
@@ -62,7 +61,10 @@
   mends those.
 - A discarded part comes back if its mailbox is read again. A cast whose parts were all discarded
   one by one is still held, with the largest total that its subjects gave.
-- A pending or archive file that can't be read stops the run before it finishes any cast, and is
-  left as it is. So does a finished cast's archive that's missing, isn't a whole cast, or has
-  another cast's number. An older archive that has no number is taken to be the cast that its name
-  says.
+- A pending.json that can't be read stops every command, and is left as it is.
+- An archive is damaged if it can't be decoded, fails a checksum, isn't a whole cast, or has another
+  cast's number. An older archive that has no number is taken to be the cast that its name says.
+- If an archive is there but can't be opened, say for its permissions or a failing disk, `status`
+  and `read` fail as they do for a lost one. But it may be sound, so `discard` refuses the cast.
+- A `read` that stops at an archive saves none of its day's mail, and finishes no other cast.
+- `discard` leaves a cast's archive where it is. It's replaced when the cast is next finished.

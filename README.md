@@ -28,9 +28,14 @@ archive/. If a run is cut short, run it again.
 In a folder that has a cast's archive but no pending.json, every command stops and changes nothing.
 Restore that file, or read the mail into a new folder.
 
+If a finished cast's archive is missing or damaged, `status` says so in that cast's place, reports
+the others and exits with 2. A `read` that mentions the cast stops. Restore the archive, or discard
+the whole cast, which drops its profile too, and read its mail afresh. No other finished cast can be
+discarded.
+
 The lines about casts go to standard output, and the rest to standard error. The exit code is 0 even
-if casts are held or parts are refused, 2 if the command couldn't be carried out, and 3 if its report
-couldn't be written.
+if casts are held or parts are refused, 2 if the command couldn't be carried out in full, and 3 if its
+report couldn't be written.
 
 ## What the ship sends
 The subject has `cast 41` and `part 1 of 2`, in upper or lower case, among any other words that

@@ -10,7 +10,7 @@ import ./mixed_layer { Criterion, Threshold }
 import ./parts { Ordinal }
 import ./report
 import ./seawater { Pressure }
-import ./store { Store }
+import ./store { LostArchive, Store, Unreadable }
 
 // Reassembles the casts that a ship sent as emails, and finds their mixed-layer depths.
 data Options {
@@ -22,7 +22,7 @@ data Options {
 type Command =
   | read(folder: cli.File, mailbox: cli.FileOrDash)  // gather the parts in an mbox file
   | status(folder: cli.File)                         // report on every cast, held or finished
-  // drop a held cast's parts, to end a conflict
+  // drop a held cast's parts, or a cast whose archive is lost
   | discard(folder: cli.File, cast: CastNumber, Discard)
 
 data Discard {
@@ -60,13 +60,16 @@ claim before Store.save_finished(saving, number, cast, _) {
 claim never uses Store.discard except [discard]
 claim never uses Store.forget except [discard]
 
-// Returns what to print.
-fn run(options: Options) -> Text {
+data Outcome { output: Text, exit_code: u8 = 0 }
+
+fn run(options: Options) -> Outcome {
   criterion = Criterion { threshold: options.threshold, near_surface: options.near_surface }
   match options.command {
-    :read(folder, file) => read_mailbox(folder.path(), file.path(), criterion)
+    :read(folder, file) => Outcome { output: read_mailbox(folder.path(), file.path(), criterion) }
     :status(folder) => status(folder.path(), criterion)
-    :discard(folder, cast, only) => discard(folder.path(), cast, only.part, criterion)
+    :discard(folder, cast, only) => Outcome {
+      output: discard(folder.path(), cast, only.part, criterion),
+    }
   }
 }
 
@@ -123,28 +126,48 @@ fn read_mailbox(folder: Path, file: Path?, criterion: Criterion) -> Text {
   numbers.map(number => lines[number]).join("")
 }
 
-fn status(folder: Path, criterion: Criterion) -> Text {
+fn status(folder: Path, criterion: Criterion) -> Outcome {
+  // Once the folder is open, no cast can stop the report.
+  claim if fails { Store.open never returned _ }
+
   store = Store.open(folder)
-  store.numbers()
-    .sorted()
-    .map(number => report.cast_line(number, store.cast(number), criterion))
-    .join("")
+  var output = "", exit_code: u8 = 0
+  for number in store.numbers().sorted() {
+    cast = store.cast(number) catch e {
+      cause = match e {
+        LostArchive(lost) => lost.cause
+        Unreadable(unreadable) => unreadable
+      }
+
+      exit_code = complain("{cause}")
+      output.add(report.unreadable_line(number))
+      continue
+    }
+
+    output.add(report.cast_line(number, cast, criterion))
+  }
+
+  Outcome { output, exit_code }
 }
 
 fn discard(folder: Path, number: CastNumber, part: Ordinal?, criterion: Criterion) -> Text {
-  // Only what was asked for is dropped, and a finished cast never is.
-  claim before Store.forget(from, _) { part is none and not from.is_finished(number) }
+  // Only what was asked for is dropped, and a finished cast only if its archive is lost.
+  claim before Store.forget(from, _) {
+    part is none and (not from.is_finished(number) or store.is_lost(number))
+  }
+
   claim before Store.discard(_, _, dropped) { part == dropped }
   claim before Store.commit(saved) {
     any Store.open(_) returned opened {
       saved.differs_only_in(opened, number)
-        and (not opened.is_finished(number) or store.is_unusable(number))
+        and (not opened.is_finished(number) or store.is_unusable(number) or store.is_lost(number))
     }
   }
 
-  var store = Store.open(folder)
-  store.recheck(number)
-  if not store.held_numbers().has(number) { fail error.other("cast {number} isn't held") }
+  var store = Store.open(folder), is_lost = false
+  store.recheck(number) catch LostArchive(_) { is_lost = true }
+  can_discard = store.held_numbers().has(number) or (is_lost and part is none)
+  if not can_discard { fail error.other("cast {number} isn't held") }
 
   part_number = part else {
     store.forget(number)
@@ -158,10 +181,13 @@ fn discard(folder: Path, number: CastNumber, part: Ordinal?, criterion: Criterio
   report.cast_line(number, cast, criterion)
 }
 
+// Returns the exit code.
+fn complain(message: Str) -> u8 { io.report(2, "casts: {system.unquoted_line(message)}") }
+
 fn main() -> u8 {
   options = cli.read<Options>("casts") catch e { return cli.report(e) }
-  output = run(options) catch e { return io.report(2, "casts: {system.unquoted_line("{e}")}") }
-  io.write_stdout(output) catch e { return io.report(3, "casts: the report was lost: {e}") }
+  outcome = run(options) catch e { return complain("{e}") }
+  io.write_stdout(outcome.output) catch e { return io.report(3, "casts: the report was lost: {e}") }
 
-  0
+  outcome.exit_code
 }

@@ -344,15 +344,20 @@ test "a deleted pending file doesn't let another version replace a finished cast
   })
 }
 
-// Expects every command that needs cast 7's archive to stop, and to change none of its files.
-fn expect_unreadable_archive() {
+// Expects every command that needs cast 7's archive to fail, and to change none of its files.
+// `others` is what status says of the other casts.
+fn expect_unreadable_archive(others: Str = "") {
   files = ["cruise/pending.json", "cruise/archive/7.json", "cruise/profiles/7.csv"]
   contents = files.map(file => read_file(file))
-  for result in [read([lower()]), read([other_lower()]), run_command("status cruise")] {
+  for result in [read([lower()]), read([other_lower()])] {
     expect result.exit_code == 2 and result.stdout == ""
     expect result.stderr.starts_with("casts: archive/7.json can't be read: ")
+    expect result.stderr.ends_with("; restore the archive or discard the cast\n")
   }
 
+  status = run_command("status cruise")
+  expect status.exit_code == 2 and status.stdout == "cast 7: its archive can't be read\n{others}"
+  expect status.stderr.starts_with("casts: archive/7.json can't be read: ")
   expect files.map(file => read_file(file)) == contents
 }
 
@@ -388,9 +393,9 @@ test "an archive is damaged if it isn't a whole cast, even with good checksums" 
 
 test "another cast's archive isn't taken for this one's" with scenarios {
   with_tool(() => {
-    _ = read([upper(), lower(), ship.part(8, 1, 1, "5,20,35 50,15,35")])
+    _ = read([upper(), lower()] + whole_cast(8, [mixed_water, cooler_water]))
     write_file("cruise/archive/7.json", saved_file("archive/8.json"))
-    expect_unreadable_archive()
+    expect_unreadable_archive("cast 8: {six_samples}\n")
     expect run_command("status cruise").stderr
       == "casts: archive/7.json can't be read: it's the archive of cast 8\n"
   })
@@ -567,6 +572,14 @@ test "a crash or a failing disk loses no part" with scenarios {
   set_time_limit(120s)
   run = each(Invocation.finishing, :conflicting, :discard_part, :discard_cast)
   with_cruise(() => check_all_or_nothing(run.arguments, reads: ["status cruise"]))
+}
+
+test "discarding a cast whose archive is lost can be run again after a crash" with scenarios {
+  set_time_limit(120s)
+  with_cruise(() => {
+    remove_file("cruise/archive/7.json")
+    check_all_or_nothing("discard cruise 7", reads: ["status cruise"])
+  })
 }
 
 test "a crash or a failing disk never lets a sound archive's cast be discarded" with scenarios {

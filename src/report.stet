@@ -11,6 +11,8 @@ pub fn cast_line(number: CastNumber, cast: Cast, criterion: Criterion) -> Text {
   "cast {number}: {mixed_layer_text(profile, criterion)}; {extent(profile)}\n"
 }
 
+pub fn unreadable_line(number: CastNumber) -> Text { "cast {number}: its archive can't be read\n" }
+
 fn mixed_layer_text(profile: Profile, criterion: Criterion) -> Text {
   rise = "+{criterion.threshold.text().without_trailing_zeros()} kg/m3"
   top = "the top {criterion.near_surface.text().without_trailing_zeros()} dbar"

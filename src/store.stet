@@ -29,6 +29,14 @@ Unreadable is Shown {
   fn text(self) -> Text { "{@file} can't be read: {@reason}" }
 }
 
+// A finished cast's archive is missing or damaged. One that the disk only failed to read isn't
+// lost.
+pub data LostArchive { cause: Unreadable }
+
+LostArchive is Shown {
+  fn text(self) -> Text { "{@cause}; restore the archive or discard the cast" }
+}
+
 pub data LostPending {}
 
 LostPending is Shown {
@@ -51,6 +59,11 @@ pub spec fn is_unusable(number: CastNumber) -> Bool {
   any Store.read_archive(_, asked) returned saved {
     asked == number and not (saved.profile() succeeds)
   }
+}
+
+// Whether this run has found the cast's archive to be missing or damaged.
+pub spec fn is_lost(number: CastNumber) -> Bool {
+  any Store.read_archive(_, asked) failed LostArchive(_) { asked == number }
 }
 
 // Whether all of these parts will be on disk after a commit.
@@ -139,19 +152,22 @@ fn Store.read_archive(self, number: CastNumber) -> Cast {
   claim if succeeds { result.is_complete() }
 
   file = "archive/{number}.json"
-  archive = json.decode_saved<Archive>(io.read(@archive_path(number))) catch e {
+  saved = io.read(@archive_path(number)) catch e {
+    if e.reason is :missing | :not_folder | :is_folder { fail lost_archive(file, "{e}") }
     fail Unreadable { file, reason: "{e}" }
   }
 
+  archive = json.decode_saved<Archive>(saved) catch e { fail lost_archive(file, "{e}") }
   if archive.number is some(other) and other != number {
-    fail Unreadable { file, reason: "it's the archive of cast {other}" }
+    fail lost_archive(file, "it's the archive of cast {other}")
   }
 
-  if not archive.cast.is_whole() {
-    fail Unreadable { file, reason: "its parts aren't a whole cast" }
-  }
-
+  if not archive.cast.is_whole() { fail lost_archive(file, "its parts aren't a whole cast") }
   archive.cast
+}
+
+fn lost_archive(file: Str, reason: Str) -> LostArchive {
+  LostArchive { cause: Unreadable { file, reason } }
 }
 
 // Returns the cast with the parts that arrived, and how many of those are new.
