@@ -91,6 +91,21 @@ test "each chunk in a message is a copy of its part" with scenarios {
   })
 }
 
+test "a part that's sent as flowed text is identical to a plain copy" with scenarios {
+  with_tool(() => {
+    chunk = ship.chunk_of("  2.0, 18.0, 35.0\n 10.0, 18.0, 35.0\n100.0, 12.0, 35.0\n")
+    content_type = "Content-Type: text/plain; charset=utf-8; format=flowed"
+    flowed = [5, 6].map(
+      cast => ship.email("cast {cast} part 1 of 1\n{content_type}", chunk.replace("\n ", "\n  "))
+    )
+    line = "mixed-layer depth 99.123 m (+0.03 kg/m3 from 9.914 m); 3 samples, 1.982 to 99.123 m"
+    expect read([flowed[0], ship.email("cast 6 part 1 of 1", chunk), flowed[1]]) == CommandResult {
+      stdout: "cast 5: {line}\ncast 6: {line}\n",
+      stderr: "3 messages: 2 new parts, 1 duplicate, 0 refused, 0 unrelated\n",
+    }
+  })
+}
+
 test "a part isn't taken for one that its subject only refers to" with scenarios {
   subject = each("Cast 7b part 2 of 2 (repeat of cast 7)", "Cast 7 part 3/3 (follows part 2 of 2)")
   with_tool(() => {
