@@ -7,7 +7,8 @@ fn message(subject: Str, body: Str, form: Form) -> Text {
   encoded = "Content-Transfer-Encoding: base64\n\n{codec.base64(body)}\n"
   rest = match form {
     :plain => "\n{body}"
-    :quoted_printable => "Content-Transfer-Encoding: quoted-printable\n\n{body.replace("=", "=3D")}"
+    :quoted_printable => "Content-Transfer-Encoding: quoted-printable\n\n"
+      + body.replace("=", "=3D").replace(" \n", "=20\n")
     :base64 => encoded
     :attachment => "Content-Type: multipart/mixed; boundary=edge\n\n--edge\n\nSee the file.\n"
       + "--edge\nContent-Disposition: attachment; filename=chunk\n{encoded}--edge--\n"
@@ -69,4 +70,45 @@ test "a part may be forwarded, or sent as a reply" {
   delivery = delivery_of(message("Fwd: {own_subject}", body, each(Form.all)))
   expect_nothing_misfiled(delivery)
   expect delivery.intact_parts == 1 and delivery.refusals.is_empty()
+}
+
+type Indent = Int where 0 <= it <= 3
+
+// A mailer has to add a space to a line that begins with one, and may add it to any other.
+type Line { indent: Indent, has_extra_space: Bool, has_trailing_space: Bool }
+
+fn Line.text(self) -> Text {
+  "{" ".repeat(@indent)}{own_sample}{if @has_trailing_space { " " } else { "" }}\n"
+}
+
+fn Line.stuffed(self) -> Text {
+  if @indent > 0 or @has_extra_space { " {@text()}" } else { @text() }
+}
+
+fn texts_read(content_type: Str, body: Str, form: Form) -> List<Text> {
+  delivery = delivery_of(message("{own_subject}\nContent-Type: {content_type}", body, form))
+  expect delivery.intact_parts + delivery.refusals.size == 1
+  delivery.casts[7].parts.map(part => part.text)
+}
+
+test "flowed text gives the lines that were sent, whether or not spaces were added" (
+  lines: List<Line>,
+) {
+  flowed = each("text/plain; format=flowed", `Text/Plain; DelSp=yes; Format="Flowed"`)
+  form = each(Form.plain, :quoted_printable, :base64)
+  sent = lines.map(line => line.text()).join("")
+  header = ship.chunk_of(sent).lines()[0]
+  stuffed = lines.map(line => line.stuffed()).join("")
+  expect texts_read(flowed, "{header}\n{stuffed}", form) == [sent]
+  expect texts_read(flowed, "{header}\n{sent}", form) == [sent]
+
+  // Any other change is still damage, and so is that one in text that isn't flowed.
+  if not lines.is_empty() {
+    expect texts_read(flowed, "{header}\n  {stuffed}", form) == []
+  }
+
+  if stuffed != sent {
+    expect texts_read(each("text/plain", "text/plain; format=fixed"), "{header}\n{stuffed}", form)
+      == []
+  }
 }
