@@ -12,9 +12,6 @@
 - **What if a conflicting part comes after its cast was finished?** We hold the cast again and remove
   its profile, just as if the part had come in time.
 - **How does a conflict end?** Only when the scientist discards the part, and it's read again.
-- **Is mail ever forwarded by hand?** A part in an attached email is counted as unrelated, unless the
-  outer subject looks like a part's. Text that's sent as `format=flowed` fails its checksum if a
-  sample line begins with a space. We could read both.
 
 ## Rules that must always hold
 1. A cast is processed only when every part from 1 to n is there exactly once, with the right line
@@ -39,6 +36,8 @@
   the first part that repeats an earlier one, and gives this reason before a bad line's.
 - Each chunk in a message counts as a copy of the part that its subject names. HTML and attached
   emails aren't searched.
+- In `format=flowed` text, a chunk that fails its checksum has one space taken off each sample line
+  that begins with one, and is checked again. Lines are never joined.
 - A message is refused whole, like a damaged copy, if another `Subject:` line in it names another
   cast or part. That happens when it quotes such a message, or was cut short and runs on into the
   next. An attached email's subject doesn't count.

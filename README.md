@@ -48,7 +48,7 @@ don't name another cast or part. The chunk is in the plain text or in an attachm
 
 Each sample is pressure (dbar), temperature (°C, ITS-90) and practical salinity. The header gives the
 number of sample lines, and their CRC-32 (as in zlib) in hexadecimal, with each line ending in LF.
-The chunk ends at a blank line or one that begins with `--`.
+The chunk ends at a blank line or one that begins with `--`. The text may be `format=flowed`.
 
 ## The mixed-layer depth
 It's the depth of the first sample below the near-surface one whose potential density (EOS-80) is

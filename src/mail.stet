@@ -18,11 +18,12 @@ pub fn read(bytes: [u8]) -> Mail {
   subject = message.headers.get_text("subject") else ""
   words = words_of(subject)
   texts = texts_in(message)
-  chunks = texts.flat_map(text => parts.find_chunks(text))
+  chunks = texts.flat_map(section => section.chunks())
   if parse_label(words) is some(label) {
     // A checksum doesn't say whose chunk it is. A message that was cut short runs on into the next
     // one, which shows in its bytes, and one that quotes another shows that in its text.
-    for other in raw_subjects(bytes, message) + texts.flat_map(text => subjects_in(text)) {
+    for other in raw_subjects(bytes, message)
+        + texts.flat_map(section => subjects_in(section.text)) {
       if label.is_contradicted_by(words_of(other)) { return :mixed(label, other) }
     }
 
@@ -36,18 +37,31 @@ pub fn read(bytes: [u8]) -> Mail {
   :unrelated
 }
 
+data TextSection { text: Text, is_flowed: Bool }
+
+fn TextSection.chunks(self) -> List<Chunk> {
+  chunks = parts.find_chunks(@text)
+  if @is_flowed { chunks.map(chunk => chunk.without_added_spaces()) } else { chunks }
+}
+
 // Decodes the sections that may have chunks.
-fn texts_in(message: mime.Part) -> List<Text> {
-  var texts = List<Text>(), seen_starts = Set<Int>()
+fn texts_in(message: mime.Part) -> List<TextSection> {
+  var texts = List<TextSection>(), seen_starts = Set<Int>()
   for section in message.body_parts("text/plain") + message.attachments() {
     // HTML only repeats the text in a mangled form, and an attached email has a subject of its own.
     if section.headers.content_type() == "text/html" or is_email(section) { continue }
 
     // Text that has a file name is in both lists.
-    if seen_starts.add(section.body_start) { texts.push(section.text_lossy()) }
+    if seen_starts.add(section.body_start) {
+      texts.push(TextSection { text: section.text_lossy(), is_flowed: is_flowed(section) })
+    }
   }
 
   texts
+}
+
+fn is_flowed(section: mime.Part) -> Bool {
+  section.headers.param_lossy("content-type", "format")?.lower_ascii() == "flowed"
 }
 
 fn is_email(section: mime.Part) -> Bool { section.headers.content_type().starts_with("message/") }

@@ -79,6 +79,17 @@ pub fn Chunk.check(self, place: Place) -> Part {
   Part.checked(place, header, @text)
 }
 
+// Takes off the space that format=flowed puts before a line. Some senders name that format and add
+// none, so a chunk that already has its checksum stays as it is.
+pub fn Chunk.without_added_spaces(self) -> Chunk {
+  claim every place: Place {
+    if @check(place) succeeds { result == self }
+  }
+
+  if parse_header(@header_line)?.crc32 == crc.crc32(0, @text) { return self }
+  Chunk { ..self, text: @text.split('\n').map(line => line.trim_prefix(" ")).join("\n") }
+}
+
 // Reads a line such as "# lines=40 crc32=1a2b3c4d".
 fn parse_header(line: Str) -> Header? {
   ["#", count, checksum] = line.words().list() else return none
