@@ -1,17 +1,9 @@
 # Notes
 
 ## Open questions about the spec
-- **What does the ship send?** The spec gives no format, so README.md defines one: the "header" is
-  the chunk's own first line, the checksum is CRC-32, and a sample is pressure, temperature and
-  salinity.
-- **What if two samples have the same pressure?** We keep the one that was sent first, and report
-  how many were left out. Nothing is averaged.
-- **Does the ship send the upcast too?** We assume not. If it does, the two are merged by pressure
-  with no warning, and 0.3 °C between them near the surface can turn a depth of 99 m into 20 m. We
-  could drop all that comes after the deepest sample.
-- **What if a conflicting part comes after its cast was finished?** We hold the cast again and remove
-  its profile, just as if the part had come in time.
-- **How does a conflict end?** Only when the scientist discards the part, and it's read again.
+- **May a cast be discarded if it was finished earlier, but is now held for a repeat or a flag?** Its
+  archive is sound, but `status` calls it held, so we let `discard` drop it like any held cast. We
+  could refuse until a `read` has mentioned it.
 
 ## Rules that must always hold
 1. A cast is processed only when every part from 1 to n is there exactly once, with the right line
@@ -45,14 +37,18 @@
   `cast#8` or `part 3/3`. After `cast` or `part`, the words one to ten count, and so does any word
   with a digit, even a date. Cast 042 is cast 42.
 - A whole cast is still held if it has no samples, or a line that isn't a measurement: -20 to
-  12000 dbar, -5 to 45 °C and a salinity of 0 to 50. Nor is Sea-Bird's bad-value flag, -9.990e-29,
-  in any column or spelling, though a real zero is. A corrected part conflicts with the bad one, so
-  discard that first.
+  12000 dbar, -5 to 45 °C and a salinity of 0 to 50. Sea-Bird's bad-value flag, -9.990e-29, holds it
+  too, in any column or spelling. A real zero doesn't. A corrected part conflicts with the bad one,
+  so discard that first.
 - A cast that an earlier release finished from a repeated chunk or a flagged reading is reported as
   held, and can be discarded. It loses its profile at the next `read` that mentions it. Until then,
   `status` lists it and other `read`s don't.
 - Pressure is rounded to 3 places, and temperature, salinity and density to 4. Pressures that are
   then equal count as repeated.
+- Of the samples at one pressure, the first that was sent is kept, and the report says how many were
+  left out. Nothing is averaged.
+- A conflicting part that comes after its cast was finished holds the cast again and removes its
+  profile. A conflict only ends when the part is discarded.
 - A late duplicate leaves a finished cast's profile as it is, or writes it again if it's gone.
 - A run that's cut short may leave the profile of a cast that's still held. The next `read` or
   `discard` that succeeds removes it. It may also leave the profile of a cast that `status` doesn't
@@ -61,6 +57,8 @@
 - A discarded part comes back if its mailbox is read again. A cast whose parts were all discarded
   one by one is still held, with the largest total that its subjects gave.
 - A pending.json that can't be read stops every command, and is left as it is.
+- A folder is refused for lacking pending.json if archive/ has any NUMBER.json. That includes one in
+  which an earlier release's first `read` was cut short, since nothing tells the two apart.
 - An archive is damaged if it can't be decoded, fails a checksum, isn't a whole cast, or has another
   cast's number. An older archive that has no number is taken to be the cast that its name says.
 - If an archive is there but can't be opened, say for its permissions or a failing disk, `status`

@@ -19,7 +19,7 @@ Reading example/tuesday.mbox then finishes cast 42.
 |-|-|
 | `read FOLDER MAILBOX` | Reads an mbox file, or `-` for standard input. Reports on its casts, and on all that are held. |
 | `status FOLDER` | Reports on every cast, with another threshold if you like. |
-| `discard FOLDER CAST [--part K]` | Drops a held cast, or every copy of one of its parts. To end a conflict, discard the part and read a mailbox that has only the right copy. |
+| `discard FOLDER CAST [--part K]` | Drops a held cast, or every copy of one of its parts, or a cast whose archive is lost. To end a conflict, discard the part and read a mailbox that has only the right copy. |
 
 Use one folder for each cruise. Held casts wait in its pending.json, which also lists the finished
 ones, so don't delete it. A finished cast's profile is in profiles/CAST.csv, and its parts are in
@@ -60,27 +60,47 @@ up to 0.3% elsewhere.
 A sample with a pressure under 1 dbar and a salinity under 2 is in the air. It stays in the profile,
 but is never either of those two samples.
 
+## Limits
+- Attached emails aren't read, so a part that's forwarded as an attachment counts as missing.
+- An upcast is merged with the downcast by pressure, with no warning, which can give a wrong depth.
+
+Three faults are caught only by simple rules:
+- **A part that's sent under a wrong number** holds its cast if two parts then have identical sample
+  lines, or conflict. The checksum doesn't cover the subject, so any other chunk in a part's place
+  is believed, even one that only differs from another part in its spacing.
+- **A reading in the air** is known only by a pressure under 1 dbar together with a salinity under
+  2. One from a wet or offset sensor may pass for water, and fresh water in the top 1 dbar is taken
+  for air.
+- **A deleted pending.json** is noticed only if the folder has a cast's archive. Until a cast has
+  been finished, the folder looks like a new cruise, and its held parts are lost without a word.
+
 ## What's proved, and what's tested
 **Parts.** Once a message's label and chunks have been found, it's proved that a chunk is accepted
 exactly when it has the line count and checksum that its header gives, and that it's then added,
 unchanged, to the cast that the label names. An identical copy adds nothing. Only tested: finding
-the label, the chunks and the header's numbers in the mail, and that a chunk isn't another
-message's.
+the label, the chunks and the header's numbers in the mail, taking the added spaces off flowed text,
+and that a chunk isn't another message's. It's proved that no space is taken off a chunk that passes
+as it came.
 
 **Held casts.** It's proved that:
 - A cast gets a profile only if each part from 1 to n is there in exactly one version, and they all
-  agree on n. Such a cast is only held for a line that isn't a sample, or for having no lines.
+  agree on n. Such a cast is only held for two parts with the same lines, for a line that isn't a
+  sample, or for having no lines.
+- No cast gets a profile if two of its parts have identical lines, unless they're empty, or if any
+  number in it reads as the bad-value flag.
 - The parts that are found to be missing or in conflict, and the totals that are found, are exactly
   the right ones, in order and with none twice. An incomplete cast is always given a reason.
 
-Only tested: the words and numbers that the report prints, which casts it covers, and how many parts
-a cast is taken to have while none of them is intact.
+Only tested: the words and numbers that the report prints, which casts it covers, which reason it
+gives if there are several, the flag's spellings, and how many parts a cast is taken to have while
+none of them is intact.
 
 **Profiles.** It's proved that:
 - A profile is in strictly increasing pressure. Each of its samples is a line of one of the cast's
   parts, and every line of every part has its pressure in the profile.
-- Given the densities, the mixed-layer depth is that of the first sample past the threshold, and
-  lies between the top and the bottom of the profile.
+- Given the densities, the mixed-layer depth is that of the first sample in the water past the
+  threshold, and lies between the top and the bottom of the profile. It's never measured from a
+  sample that the rule above puts in the air.
 
 Only tested: reading a line's numbers, the formulas for density (against UNESCO's check values) and
 depth, and the CSV. At a repeated pressure, stitching is proved to keep the first sample that it's
@@ -91,14 +111,19 @@ given. That it's given them in order of part and line is only tested.
   been saved.
 - A `read` that succeeds keeps every intact part that it found, and every part that was there
   before. A `discard` drops no parts but those that it was asked to.
+- `discard` only drops a cast that's recorded as finished if its archive was found to be lost, or
+  gives no profile by today's rules.
+- Once `status` has opened the folder, no archive that can't be read makes it give up.
+- An archive is only saved after pending.json has been found or saved.
 - The profile of every held cast is removed before pending.json is saved.
 
 These proofs are about one run, and stop at the calls that read, save and remove files. Only tested:
 that saved JSON reads back the same; that the order of the mail and of the days makes no difference;
-that a discarded cast's profile is removed, and a deleted one is written again; and crashes, power
-cuts, a failing disk and two runs at once.
+that a discarded cast's profile is removed, and a deleted one is written again; which archives count
+as lost, and what `status` prints around them; that a folder which has lost pending.json is refused;
+and crashes, power cuts, a failing disk and two runs at once.
 
 **Checked whenever it's read back:** that each saved part matches its checksum, and that an archive
 is a whole cast and doesn't have another cast's number. That doesn't notice an archive of the same
 number from another cruise, an edit that only renumbers parts or removes a held one, or a
-pending.json that was deleted or has lost some of its casts.
+pending.json that has lost some of its casts.

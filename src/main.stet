@@ -15,7 +15,7 @@ import ./store { LostArchive, Store, Unreadable }
 // Reassembles the casts that a ship sent as emails, and finds their mixed-layer depths.
 data Options {
   threshold: Threshold = 0.03,  // the rise in density that ends the mixed layer, in kg/m3
-  near_surface: Pressure = 10,  // compare with the deepest sample down to this pressure
+  near_surface: Pressure = 10,  // compare with the deepest water sample down to this pressure
   command: Command,
 }
 
