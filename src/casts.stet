@@ -263,7 +263,6 @@ fn first_repeat(ordered: [Part]) -> (Size, Size)? {
 
   var positions = Map<Text, Size>()
   for at, part in ordered {
-    invariant has_no_repeat(ordered[..at])
     invariant every text, i in positions { i < at and ordered[i].text == text }
     invariant every done in ordered[..at] { done.text.is_empty() or positions.has(done.text) }
 
