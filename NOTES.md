@@ -1,9 +1,9 @@
 # Notes
 
 ## Open questions about the spec
-- **May a cast be discarded if it was finished earlier, but is now held for a repeat or a flag?** Its
-  archive is sound, but `status` calls it held, so we let `discard` drop it like any held cast. We
-  could refuse until a `read` has mentioned it.
+- **May a cast be discarded if it was finished earlier, but is now held for a repeat or a flag?**
+  Its archive is sound, but `status` calls it held, so we let `discard` drop it like any held cast.
+  We could refuse until a `read` has mentioned it.
 
 ## Rules that must always hold
 1. A cast is processed only when every part from 1 to n is there exactly once, with the right line

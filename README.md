@@ -34,8 +34,8 @@ the whole cast, which drops its profile too, and read its mail afresh. No other 
 discarded.
 
 The lines about casts go to standard output, and the rest to standard error. The exit code is 0 even
-if casts are held or parts are refused, 2 if the command couldn't be carried out in full, and 3 if its
-report couldn't be written.
+if casts are held or parts are refused, 2 if the command couldn't be carried out in full, and 3 if
+its report couldn't be written.
 
 ## What the ship sends
 The subject has `cast 41` and `part 1 of 2`, in upper or lower case, among any other words that
