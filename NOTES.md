@@ -1,9 +1,10 @@
 # Notes
 
 ## Open questions about the spec
-- **May a cast be discarded if it was finished earlier, but is now held for a repeat or a flag?**
-  Its archive is sound, but `status` calls it held, so we let `discard` drop it like any held cast.
-  We could refuse until a `read` has mentioned it.
+- **Should every `read --clean` list a finished cast of which cleaning leaves no samples?** That's a
+  cast with only readings in the air. We take "held even with cleaning" to mean held both with and
+  without it, so it's listed by `status --clean`, and by a `read --clean` that mentions it. To list
+  it every time, each `read --clean` would have to open every archive.
 
 ## Rules that must always hold
 1. A cast is processed only when every part from 1 to n is there exactly once, with the right line
@@ -12,13 +13,18 @@
 3. A second copy of a part changes nothing if it's identical, and holds the cast if it isn't.
 4. A profile has only samples that the ship sent, in strictly increasing pressure.
 5. The mixed-layer depth is the first depth in the water past the threshold, and lies within the
-   measured range.
+   measured range. With `--clean`, only the kept samples count.
 6. A part that was read is never lost, unless I discard it. The order of the mail, and how it's
    split between days, make no difference.
 7. No cast is finished from a chunk that stands in for two parts, or from a flagged reading.
 8. No depth is measured from a reading in the air.
 9. A lost archive never hides another cast's result, and a finished cast with a sound archive can't
-   be discarded.
+   be discarded, unless it's now held without `--clean`.
+10. Every line of a cleaned cast is either kept unchanged, in strictly increasing pressure, or
+    counted under exactly one step.
+11. Cleaning never gives a depth or a profile for a cast with a missing or conflicting part, or two
+    parts with the same samples.
+12. The folder ends the same with or without `--clean`, and `profile` changes no file.
 
 ## Other rules
 - A damaged copy isn't a conflict. It's reported once and counts as missing, and its subject's total
@@ -39,14 +45,15 @@
 - A whole cast is still held if it has no samples, or a line that isn't a measurement: -20 to
   12000 dbar, -5 to 45 °C and a salinity of 0 to 50. Sea-Bird's bad-value flag, -9.990e-29, holds it
   too, in any column or spelling. A real zero doesn't. A corrected part conflicts with the bad one,
-  so discard that first.
+  so discard that first. With `--clean`, such a line is left out if it has three columns, even empty
+  ones, but the cast stays held in the folder.
 - A cast that an earlier release finished from a repeated chunk or a flagged reading is reported as
-  held, and can be discarded. It loses its profile at the next `read` that mentions it. Until then,
-  `status` lists it and other `read`s don't.
+  held, and can be discarded at once. It loses its profile at the next `read` that mentions it.
+  Until then, `status` lists it and other `read`s don't.
 - Pressure is rounded to 3 places, and temperature, salinity and density to 4. Pressures that are
   then equal count as repeated.
-- Of the samples at one pressure, the first that was sent is kept, and the report says how many were
-  left out. Nothing is averaged.
+- Without `--clean`, of the samples at one pressure, the first that was sent is kept, and the report
+  says how many were left out. Nothing is averaged.
 - A conflicting part that comes after its cast was finished holds the cast again and removes its
   profile. A conflict only ends when the part is discarded.
 - A late duplicate leaves a finished cast's profile as it is, or writes it again if it's gone.
@@ -65,3 +72,8 @@
   and `read` fail as they do for a lost one. But it may be sound, so `discard` refuses the cast.
 - A `read` that stops at an archive saves none of its day's mail, and finishes no other cast.
 - `discard` leaves a cast's archive where it is. It's replaced when the cast is next finished.
+- With `--clean`, parts are still compared as they were sent, before any line is left out.
+- `discard --clean` goes by what's held in the folder. So it drops a cast with a bad value, though
+  cleaning gives it a depth, and refuses a finished one of which cleaning leaves no samples.
+- `profile` works from the cast's parts, so an edited or deleted profiles/CAST.csv makes no
+  difference to it.
