@@ -19,6 +19,7 @@ Reading example/tuesday.mbox then finishes cast 42.
 |-|-|
 | `read FOLDER MAILBOX` | Reads an mbox file, or `-` for standard input. Reports on its casts, and on all that are held. |
 | `status FOLDER` | Reports on every cast, with another threshold if you like. |
+| `profile FOLDER CAST` | Prints one cast in the form of the saved profiles, and changes no file. If the cast is unknown or held, or its archive can't be read, it only gives the reason and exits with 2. |
 | `discard FOLDER CAST [--part K]` | Drops a held cast, or every copy of one of its parts, or a cast whose archive is lost. To end a conflict, discard the part and read a mailbox that has only the right copy. |
 
 Use one folder for each cruise. Held casts wait in its pending.json, which also lists the finished

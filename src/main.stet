@@ -22,6 +22,7 @@ data Options {
 type Command =
   | read(folder: cli.File, mailbox: cli.FileOrDash)  // gather the parts in an mbox file
   | status(folder: cli.File)                         // report on every cast, held or finished
+  | profile(folder: cli.File, cast: CastNumber)      // print one cast's profile as CSV
   // drop a held cast's parts, or a cast whose archive is lost
   | discard(folder: cli.File, cast: CastNumber, Discard)
 
@@ -67,6 +68,7 @@ fn run(options: Options) -> Outcome {
   match options.command {
     :read(folder, file) => Outcome { output: read_mailbox(folder.path(), file.path(), criterion) }
     :status(folder) => status(folder.path(), criterion)
+    :profile(folder, cast) => Outcome { output: profile_csv(folder.path(), cast) }
     :discard(folder, cast, only) => Outcome {
       output: discard(folder.path(), cast, only.part, criterion),
     }
@@ -148,6 +150,19 @@ fn status(folder: Path, criterion: Criterion) -> Outcome {
   }
 
   Outcome { output, exit_code }
+}
+
+fn profile_csv(folder: Path, number: CastNumber) -> Text {
+  store = Store.open(folder)
+  if not store.numbers().has(number) { fail error.other("cast {number} is unknown") }
+
+  cast = store.cast(number)
+  profile = cast.profile() catch hold {
+    reason = report.hold_reason(cast, hold)
+    fail error.other("cast {number} is held: {system.unquoted_line(reason)}")
+  }
+
+  profile.csv()
 }
 
 fn discard(folder: Path, number: CastNumber, part: Ordinal?, criterion: Criterion) -> Text {

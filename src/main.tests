@@ -364,7 +364,7 @@ test "a deleted pending file doesn't let another version replace a finished cast
 fn expect_unreadable_archive(others: Str = "") {
   files = ["cruise/pending.json", "cruise/archive/7.json", "cruise/profiles/7.csv"]
   contents = files.map(file => read_file(file))
-  for result in [read([lower()]), read([other_lower()])] {
+  for result in [read([lower()]), read([other_lower()]), run_command("profile cruise 7")] {
     expect result.exit_code == 2 and result.stdout == ""
     expect result.stderr.starts_with("casts: archive/7.json can't be read: ")
     expect result.stderr.ends_with("; restore the archive or discard the cast\n")
@@ -529,6 +529,38 @@ test "status covers every cast, and can use another threshold" with scenarios {
   })
 }
 
+test "profile prints what a saved profile has, even if that file was changed" with scenarios {
+  with_tool(() => {
+    _ = read([upper(), ship.part(7, 2, 2, "100,15,35 10,5,35 0.2,22,0.01")])
+    saved = saved_file("profiles/7.csv")
+    write_file("cruise/profiles/7.csv", "annotated")
+    expect run_command("profile cruise 7") == CommandResult { stdout: saved }
+
+    remove_file("cruise/profiles/7.csv")
+    files = all_files()
+    expect run_command("profile cruise 007") == CommandResult { stdout: saved }
+    expect all_files() == files
+  })
+}
+
+fn refusal(reason: Str) -> CommandResult {
+  CommandResult { exit_code: 2, stderr: "casts: {reason}\n" }
+}
+
+test "profile only gives the reason for a cast that's unknown or held" with scenarios {
+  old_cast = each(OldCast.all)
+  with_tool(() => {
+    old_cast.save()
+    _ = read([ship.part(8, 1, 2, "5,20,35")])
+    files = all_files()
+    expect run_command("profile cruise 7") == refusal("cast 7 is held: {old_cast.reason}")
+    expect run_command("profile cruise 8") == refusal("cast 8 is held: missing part 2 of 2")
+    expect run_command("profile cruise 9") == refusal("cast 9 is unknown")
+    expect run_command("profile absent 7") == refusal(`"absent/": no such file or folder`)
+    expect all_files() == files
+  })
+}
+
 test "a conflict ends when its part is discarded and sent again" with scenarios {
   with_tool(() => {
     _ = read([upper(), lower(), other_lower()])
@@ -575,6 +607,7 @@ table Invocation | arguments: Str {
   discard_part   | "discard cruise 9 --part 2"
   discard_cast   | "discard cruise 8"
   status         | "status cruise"
+  profile        | "profile cruise 7"
 }
 
 test "two runs at once act as if one ran after the other" (first: Invocation, second: Invocation)

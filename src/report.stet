@@ -31,7 +31,7 @@ fn extent(profile: Profile) -> Text {
   "{text}; {profile.left_out.with_commas()} left out for repeating a pressure"
 }
 
-fn hold_reason(cast: Cast, hold: Hold) -> Text {
+pub fn hold_reason(cast: Cast, hold: Hold) -> Text {
   match hold {
     :incomplete => faults(cast).join("; ")
     :repeated(part, earlier) => "part {part} has the same samples as part {earlier}"
