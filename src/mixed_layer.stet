@@ -64,12 +64,12 @@ pub fn find(profile: Profile, criterion: Criterion) -> MixedLayer {
   samples = profile.samples
   if profile.top().pressure > criterion.near_surface { return :starts_too_deep }
   at = samples.find_last_where(
-    sample => sample.pressure <= criterion.near_surface and is_in_water(sample)
+    sample => sample.pressure <= criterion.near_surface and sample.is_in_water()
   ) else return :only_air
   reference = samples[at]
   surface_density = reference.density()
   for i in at + 1..samples.size {
-    if is_in_water(samples[i]) and samples[i].density() - surface_density >= criterion.threshold {
+    if samples[i].is_in_water() and samples[i].density() - surface_density >= criterion.threshold {
       proof seawater.depth_grows_with_pressure(profile.top().pressure, samples[i].pressure)
       proof seawater.depth_grows_with_pressure(samples[i].pressure, profile.bottom().pressure)
       return :found(samples[i].depth(), reference)
@@ -78,5 +78,3 @@ pub fn find(profile: Profile, criterion: Criterion) -> MixedLayer {
 
   :not_reached(reference)
 }
-
-fn is_in_water(sample: Sample) -> Bool { sample.pressure >= 1 or sample.salinity >= 2 }

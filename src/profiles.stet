@@ -52,6 +52,7 @@ fn parse_rounded<D: Decimal>(text: Str, if_flagged: SampleError) -> D? {
 
 pub fn Sample.depth(self) -> Meters { seawater.depth(@pressure) }
 pub fn Sample.density(self) -> Density { seawater.sigma_theta(@pressure, @temperature, @salinity) }
+pub fn Sample.is_in_water(self) -> Bool { @pressure >= 1 or @salinity >= 2 }
 
 // `left_out` counts the samples that had the same pressure as an earlier one.
 pub type Profile { pub readonly samples: List<Sample>, pub readonly left_out: Int }
@@ -59,6 +60,18 @@ pub type Profile { pub readonly samples: List<Sample>, pub readonly left_out: In
   claim every i in 0..@samples.size {
     every j in i + 1..@samples.size { @samples[i].pressure < @samples[j].pressure }
   }
+
+pub spec fn is_descending(samples: [Sample]) -> Bool {
+  every j in 0..samples.size {
+    every i in 0..j { samples[i].pressure < samples[j].pressure }
+  }
+}
+
+pub fn Profile.of(take samples: List<Sample>) -> Profile {
+  proved require samples.size > 0, is_descending(samples)
+
+  Profile { samples, left_out: 0 }
+}
 
 // Puts the samples in order, and keeps the first that was sent at each pressure.
 pub fn stitch(sent: [Sample]) -> Profile? {
