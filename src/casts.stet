@@ -1,5 +1,6 @@
 // Gathers the parts of one cast, and decides whether it can be processed.
 import json { Json }
+import ./cleaning { Cleaned }
 import ./parts { Ordinal, Part, Place }
 import ./profiles { Profile, Sample, SampleError }
 
@@ -168,6 +169,14 @@ pub type Hold =
   | repeated(part: Int, earlier: Int)
   | bad_sample(part: Int, line: Int, error: SampleError)
   | no_samples
+  | nothing_kept  // Cleaning left out every line.
+
+// Returns the parts in order, if the cast is complete and no chunk stands in for two of them.
+fn Cast.distinct_parts(self) -> List<Part> fails Hold {
+  ordered = @parts_in_order() else fail Hold.incomplete
+  if first_repeat(ordered) is some((at, earlier)) { fail Hold.repeated(at + 1, earlier + 1) }
+  ordered
+}
 
 pub fn Cast.profile(self) -> Profile fails Hold {
   claim (fails Hold.incomplete) == not @is_complete()
@@ -222,10 +231,7 @@ pub fn Cast.profile(self) -> Profile fails Hold {
     every part in @parts { part.text.lines().is_empty() }
   }
 
-  ordered = @parts_in_order() else fail Hold.incomplete
-  prove every part in @parts { ordered[part.place.number - 1] == part }
-  if first_repeat(ordered) is some((at, earlier)) { fail Hold.repeated(at + 1, earlier + 1) }
-
+  ordered = @distinct_parts()
   var samples = List<Sample>()
   for at, part in ordered {
     invariant every sample in samples {
@@ -240,6 +246,30 @@ pub fn Cast.profile(self) -> Profile fails Hold {
   }
 
   profiles.stitch(samples) else fail Hold.no_samples
+}
+
+pub fn Cast.cleaned(self) -> Cleaned fails Hold {
+  var lines = List<Sample?>()
+  for part in @distinct_parts() { lines += lines_to_clean(part) }
+
+  if lines.is_empty() { fail Hold.no_samples }
+  cleaning.clean(lines) else fail Hold.nothing_kept
+}
+
+// Returns each line's sample, or none for a line of three columns that has a bad value.
+fn lines_to_clean(part: Part) -> List<Sample?> fails Hold {
+  var lines = List<Sample?>()
+  for index, line in part.text.lines() {
+    sample = Sample.parse(line) catch e {
+      if e is :not_three_values { fail Hold.bad_sample(part.place.number, index + 1, e) }
+      lines.push(none)
+      continue
+    }
+
+    lines.push(sample)
+  }
+
+  lines
 }
 
 spec fn repeats(part: Part, other: Part) -> Bool {

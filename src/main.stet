@@ -8,7 +8,7 @@ import ./mail { CastNumber }
 import ./mailbox
 import ./mixed_layer { Criterion, Threshold }
 import ./parts { Ordinal }
-import ./report
+import ./report { View }
 import ./seawater { Pressure }
 import ./store { LostArchive, Store, Unreadable }
 
@@ -16,6 +16,7 @@ import ./store { LostArchive, Store, Unreadable }
 data Options {
   threshold: Threshold = 0.03,  // the rise in density that ends the mixed layer, in kg/m3
   near_surface: Pressure = 10,  // compare with the deepest water sample down to this pressure
+  clean: Bool,  // leave bad values, air, upcast, soak, heave and spikes out of what's printed
   command: Command,
 }
 
@@ -65,18 +66,19 @@ data Outcome { output: Text, exit_code: u8 = 0 }
 
 fn run(options: Options) -> Outcome {
   criterion = Criterion { threshold: options.threshold, near_surface: options.near_surface }
+  view = View { criterion, is_cleaned: options.clean }
   match options.command {
-    :read(folder, file) => Outcome { output: read_mailbox(folder.path(), file.path(), criterion) }
-    :status(folder) => status(folder.path(), criterion)
-    :profile(folder, cast) => Outcome { output: profile_csv(folder.path(), cast) }
+    :read(folder, file) => Outcome { output: read_mailbox(folder.path(), file.path(), view) }
+    :status(folder) => status(folder.path(), view)
+    :profile(folder, cast) => Outcome { output: profile_csv(folder.path(), cast, view) }
     :discard(folder, cast, only) => Outcome {
-      output: discard(folder.path(), cast, only.part, criterion),
+      output: discard(folder.path(), cast, only.part, view),
     }
   }
 }
 
 // Reports on the casts that the mailbox mentions, and on all that are held.
-fn read_mailbox(folder: Path, file: Path?, criterion: Criterion) -> Text {
+fn read_mailbox(folder: Path, file: Path?, view: View) -> Text {
   // What's saved has every part that arrived, and every part that was there before.
   claim if succeeds { Store.commit returned _ }
   claim before Store.commit(saved) {
@@ -114,7 +116,7 @@ fn read_mailbox(folder: Path, file: Path?, criterion: Criterion) -> Text {
 
     (cast, added) = store.add(number, delivery.casts.get(number) else Cast.new())
     new_parts += added
-    lines[number] = report.cast_line(number, cast, criterion)
+    lines[number] = report.cast_line(number, cast, view)
   }
 
   store.commit()
@@ -128,7 +130,7 @@ fn read_mailbox(folder: Path, file: Path?, criterion: Criterion) -> Text {
   numbers.map(number => lines[number]).join("")
 }
 
-fn status(folder: Path, criterion: Criterion) -> Outcome {
+fn status(folder: Path, view: View) -> Outcome {
   // Once the folder is open, no cast can stop the report.
   claim if fails { Store.open never returned _ }
 
@@ -146,18 +148,18 @@ fn status(folder: Path, criterion: Criterion) -> Outcome {
       continue
     }
 
-    output.add(report.cast_line(number, cast, criterion))
+    output.add(report.cast_line(number, cast, view))
   }
 
   Outcome { output, exit_code }
 }
 
-fn profile_csv(folder: Path, number: CastNumber) -> Text {
+fn profile_csv(folder: Path, number: CastNumber, view: View) -> Text {
   store = Store.open(folder)
   if not store.numbers().has(number) { fail error.other("cast {number} is unknown") }
 
   cast = store.cast(number)
-  profile = cast.profile() catch hold {
+  profile = view.profile(cast) catch hold {
     reason = report.hold_reason(cast, hold)
     fail error.other("cast {number} is held: {system.unquoted_line(reason)}")
   }
@@ -165,7 +167,7 @@ fn profile_csv(folder: Path, number: CastNumber) -> Text {
   profile.csv()
 }
 
-fn discard(folder: Path, number: CastNumber, part: Ordinal?, criterion: Criterion) -> Text {
+fn discard(folder: Path, number: CastNumber, part: Ordinal?, view: View) -> Text {
   // Only what was asked for is dropped, and a finished cast only if its archive is lost.
   claim before Store.forget(from, _) {
     part is none and (not from.is_finished(number) or store.is_lost(number))
@@ -193,7 +195,7 @@ fn discard(folder: Path, number: CastNumber, part: Ordinal?, criterion: Criterio
   cast = store.discard(number, part_number)
     else fail error.other("cast {number} has no part {part_number}")
   store.commit()
-  report.cast_line(number, cast, criterion)
+  report.cast_line(number, cast, view)
 }
 
 // Returns the exit code.

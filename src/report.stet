@@ -1,14 +1,36 @@
 // The words that the scientist reads.
 import json
 import ./casts { Cast, Hold, Span }
+import ./cleaning { Cleaned }
 import ./mail { CastNumber, Label }
 import ./mailbox { Delivery, Refusal }
 import ./mixed_layer { Criterion }
 import ./profiles { Profile }
 
-pub fn cast_line(number: CastNumber, cast: Cast, criterion: Criterion) -> Text {
-  profile = cast.profile() catch hold { return "cast {number}: held: {hold_reason(cast, hold)}\n" }
-  "cast {number}: {mixed_layer_text(profile, criterion)}; {extent(profile)}\n"
+// The options that change what's printed about a cast. The store never sees them.
+pub data View { criterion: Criterion, is_cleaned: Bool }
+
+pub fn View.profile(self, cast: Cast) -> Profile fails Hold {
+  if @is_cleaned { cast.cleaned().profile } else { cast.profile() }
+}
+
+pub fn cast_line(number: CastNumber, cast: Cast, view: View) -> Text {
+  text = findings(cast, view) catch hold { "held: {hold_reason(cast, hold)}" }
+  "cast {number}: {text}\n"
+}
+
+fn findings(cast: Cast, view: View) -> Text fails Hold {
+  if view.is_cleaned {
+    cleaned = cast.cleaned()
+    return profile_text(cleaned.profile, view) + cleaning_text(cleaned)
+  }
+
+  profile = cast.profile()
+  profile_text(profile, view) + repeats_text(profile)
+}
+
+fn profile_text(profile: Profile, view: View) -> Text {
+  "{mixed_layer_text(profile, view.criterion)}; {extent(profile)}"
 }
 
 pub fn unreadable_line(number: CastNumber) -> Text { "cast {number}: its archive can't be read\n" }
@@ -26,9 +48,19 @@ fn mixed_layer_text(profile: Profile, criterion: Criterion) -> Text {
 
 fn extent(profile: Profile) -> Text {
   count = profile.samples.size.with_noun("sample", "samples")
-  text = "{count}, {profile.top().depth()} to {profile.bottom().depth()} m"
-  if profile.left_out == 0 { return text }
-  "{text}; {profile.left_out.with_commas()} left out for repeating a pressure"
+  "{count}, {profile.top().depth()} to {profile.bottom().depth()} m"
+}
+
+fn repeats_text(profile: Profile) -> Text {
+  if profile.left_out == 0 { return "" }
+  "; {profile.left_out.with_commas()} left out for repeating a pressure"
+}
+
+fn cleaning_text(cleaned: Cleaned) -> Text {
+  counts = cleaned.left_out
+    .filter(left_out => left_out.count > 0)
+    .map(left_out => "{left_out.count.with_commas()} {left_out.step.name}")
+  if counts.is_empty() { "" } else { "; left out {counts.join(", ")}" }
 }
 
 pub fn hold_reason(cast: Cast, hold: Hold) -> Text {
@@ -37,6 +69,7 @@ pub fn hold_reason(cast: Cast, hold: Hold) -> Text {
     :repeated(part, earlier) => "part {part} has the same samples as part {earlier}"
     :bad_sample(part, line, error) => "part {part}, sample {line}: {error.message}"
     :no_samples => "its parts have no samples"
+    :nothing_kept => "cleaning leaves no samples"
   }
 }
 
