@@ -646,6 +646,39 @@ test "a cleaned cast is held if it has no lines, or none is kept" with scenarios
   expect_still_held(whole_cast(7, [samples, ""]), reason)
 }
 
+test "each step of cleaning, and a gap above the depth, begins at its limit" with scenarios {
+  sent = [
+    "2,18,35 10,18,35 15,17,35",
+    "2,18,35 10,18,35 15.001,17,35",
+    "1,18,35 10,18,35 7.001,18,35 12,17,35",
+    "1,18,35 30,18,35 27,18,35 32,17,35",
+    "1,18,35 30.001,18,35 5,18,35 32,17,35",
+    "9,18,34 2,18,34.5 8,18,35 2,18,35 10,18,35 12,17,35",
+    "40,15,35 20,17,35 10,18,35 2,18,35",
+    "2,18,35 10,18,35 12,18,35.1 14,18,34.9 16,18,35 18,17,35",
+    "10,18,35 12,18,35.0262 14,18,35 16,17,35",
+    "10,18,35 12,18,35.026 14,18,35 16,17,35",
+  ]
+  messages = List.filled_by(sent.size, i => ship.part(10 + i, 1, 1, sent[i]))
+  (depth, rise) = ("mixed-layer depth", "m (+0.03 kg/m3 from 9.914 m)")
+  no_depth = "no mixed-layer depth (no sample in the top 10 dbar)"
+  with_tool(() => {
+    expect read(messages, "--clean").stdout == """
+      cast 10: {depth} 14.871 {rise}; 3 samples, 1.982 to 14.871 m
+      cast 11: {depth} between 9.914 and 14.872 {rise}; 3 samples, 1.982 to 14.872 m
+      cast 12: {depth} 11.897 {rise}; 3 samples, 0.991 to 11.897 m; left out 1 heave
+      cast 13: {no_depth}; 2 samples, 26.767 to 31.724 m; left out 2 soak
+      cast 14: {depth} 31.724 m (+0.03 kg/m3 from 0.991 m); 3 samples, 0.991 to 31.724 m; left out 1 heave
+      cast 15: {depth} 11.897 {rise}; 3 samples, 1.982 to 11.897 m; left out 3 soak
+      cast 16: {no_depth}; 1 sample, 39.654 to 39.654 m; left out 3 upcast
+      cast 17: {depth} 17.845 {rise}; 4 samples, 1.982 to 17.845 m; left out 2 spike
+      cast 18: {depth} between 9.914 and 15.862 {rise}; 2 samples, 9.914 to 15.862 m; left out 2 spike
+      cast 19: {depth} 15.862 {rise}; 4 samples, 9.914 to 15.862 m
+
+      """
+  })
+}
+
 test "a cleaned cast's counts have commas, and replace the words about repeats" with scenarios {
   with_tool(() => {
     samples = "2,18,35 2,18,35 10,18,35 {"3,18,35 ".repeat(1200)}"

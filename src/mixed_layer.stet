@@ -1,6 +1,6 @@
 // Finds the bottom of the mixed layer in a profile.
 import ./profiles { Profile, Sample }
-import ./seawater { Density, Meters, Pressure }
+import ./seawater { Decibars, Density, Pressure }
 
 pub type Threshold = Density where it > 0
 
@@ -9,8 +9,8 @@ pub type Threshold = Density where it > 0
 pub data Criterion { threshold: Threshold, near_surface: Pressure }
 
 pub type MixedLayer =
-  | found(depth: Meters, reference: Sample)
-  | not_reached(reference: Sample)  // The cast ends before the water is dense enough.
+  | found(base: Sample, reference: Sample)  // The mixed-layer depth is the base's.
+  | not_reached(reference: Sample)          // The cast ends before the water is dense enough.
   | starts_too_deep
   | only_air  // There are samples near the surface, but none is in the water.
 
@@ -35,13 +35,11 @@ spec fn is_past(sample: Sample, reference: Sample, criterion: Criterion) -> Bool
 
 pub fn find(profile: Profile, criterion: Criterion) -> MixedLayer {
   claim match result {
-    :found(depth, reference) => is_reference(profile, criterion, reference)
-      and any base in profile.samples {
-        base.depth() == depth
-          and is_past(base, reference, criterion)
-          and every sample in profile.samples {
-            if sample.pressure < base.pressure { not is_past(sample, reference, criterion) }
-          }
+    :found(base, reference) => is_reference(profile, criterion, reference)
+      and profile.samples.has(base)
+      and is_past(base, reference, criterion)
+      and every sample in profile.samples {
+        if sample.pressure < base.pressure { not is_past(sample, reference, criterion) }
       }
     :not_reached(reference) => is_reference(profile, criterion, reference)
       and every sample in profile.samples { not is_past(sample, reference, criterion) }
@@ -53,13 +51,12 @@ pub fn find(profile: Profile, criterion: Criterion) -> MixedLayer {
   }
 
   // Whatever the criterion, nobody is given a depth that the instrument didn't pass through.
-  claim if result is :found(depth, _) { profile.top().depth() <= depth <= profile.bottom().depth() }
+  claim if result is :found(base, _) {
+    profile.top().depth() <= base.depth() <= profile.bottom().depth()
+  }
 
   // Nor one that's measured from a reading in the air, or at one.
-  claim if result is :found(depth, reference) {
-    not is_air(reference)
-      and any base in profile.samples { base.depth() == depth and not is_air(base) }
-  }
+  claim if result is :found(base, reference) { not is_air(reference) and not is_air(base) }
 
   samples = profile.samples
   if profile.top().pressure > criterion.near_surface { return :starts_too_deep }
@@ -72,9 +69,18 @@ pub fn find(profile: Profile, criterion: Criterion) -> MixedLayer {
     if samples[i].is_in_water() and samples[i].density() - surface_density >= criterion.threshold {
       proof seawater.depth_grows_with_pressure(profile.top().pressure, samples[i].pressure)
       proof seawater.depth_grows_with_pressure(samples[i].pressure, profile.bottom().pressure)
-      return :found(samples[i].depth(), reference)
+      return :found(samples[i], reference)
     }
   }
 
   :not_reached(reference)
+}
+
+const widest_step: Decibars = 5
+
+// Returns the sample just above the base, if it's so far above that the layer may end anywhere
+// between the two.
+pub fn gap_top(profile: Profile, base: Sample) -> Sample? {
+  above = try profile.samples.last_where(sample => sample.pressure < base.pressure)
+  if base.pressure - above.pressure > widest_step { above } else { none }
 }

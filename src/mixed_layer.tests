@@ -8,20 +8,21 @@ fn profile_of(lines: Str) -> Profile {
 
 test "the first sample past the threshold counts, even if lighter water lies below it" {
   expect find(profile_of("10,20,35 20,19.95,35 30,19.8,35 40,20,35 50,15,35"), usual)
-    == :found(29.741, Sample.parse("10,20,35"))
+    == :found(Sample.parse("30,19.8,35"), Sample.parse("10,20,35"))
 }
 
 test "the warm skin above the near-surface sample is skipped" {
   profile = profile_of("-0.2,25,0 1,22,35 9,20,35 11,20,35 100,15,35")
-  expect find(profile, usual) == :found(99.123, Sample.parse("9,20,35"))
+  expect find(profile, usual) == :found(Sample.parse("100,15,35"), Sample.parse("9,20,35"))
   expect find(profile, Criterion { ..usual, near_surface: 1 })
-    == :found(8.922, Sample.parse("1,22,35"))
+    == :found(Sample.parse("9,20,35"), Sample.parse("1,22,35"))
 }
 
 test "a rise of exactly the threshold is enough" {
   profile = profile_of("0,20,35 100,20,35.1")
   rise = profile.bottom().density() - profile.top().density()
-  expect find(profile, Criterion { ..usual, threshold: rise }) is :found(99.123, _)
+  expect find(profile, Criterion { ..usual, threshold: rise })
+    == :found(profile.bottom(), profile.top())
   expect find(profile, Criterion { ..usual, threshold: rise + 0.0001 }) is :not_reached(_)
 }
 
@@ -36,11 +37,16 @@ test "no depth is made up for a cast that's too short, or that starts too deep" 
 
 test "a reading in the air isn't the bottom of the layer, even if it's denser than the water" {
   expect find(profile_of("0.2,30,2 0.5,4,1.9 15,30,2 20,10,20"), usual)
-    == :found(19.828, Sample.parse("0.2,30,2"))
+    == :found(Sample.parse("20,10,20"), Sample.parse("0.2,30,2"))
 }
 
 test "a reading is in the air only if it's both under 1 dbar and under a salinity of 2" {
   water = each("1,20,1.9999", "0.999,20,2", "-0.5,20,35")
   expect find(profile_of(water), usual) == :not_reached(Sample.parse(water))
   expect find(profile_of("0.999,20,1.9999 20,20,35"), usual) == :only_air
+}
+
+test "a gap is more than 5 dbar from the sample just above" {
+  profile = profile_of("1,20,35 10,20,35 15,20,35 20.001,20,35")
+  expect profile.samples.map(base => gap_top(profile, base)?.pressure) == [none, 1, none, 15]
 }

@@ -5,7 +5,7 @@ import ./cleaning { Cleaned }
 import ./mail { CastNumber, Label }
 import ./mailbox { Delivery, Refusal }
 import ./mixed_layer { Criterion }
-import ./profiles { Profile }
+import ./profiles { Profile, Sample }
 
 // The options that change what's printed about a cast. The store never sees them.
 pub data View { criterion: Criterion, is_cleaned: Bool }
@@ -30,20 +30,30 @@ fn findings(cast: Cast, view: View) -> Text fails Hold {
 }
 
 fn profile_text(profile: Profile, view: View) -> Text {
-  "{mixed_layer_text(profile, view.criterion)}; {extent(profile)}"
+  "{mixed_layer_text(profile, view)}; {extent(profile)}"
 }
 
 pub fn unreadable_line(number: CastNumber) -> Text { "cast {number}: its archive can't be read\n" }
 
-fn mixed_layer_text(profile: Profile, criterion: Criterion) -> Text {
+fn mixed_layer_text(profile: Profile, view: View) -> Text {
+  criterion = view.criterion
   rise = "+{criterion.threshold.text().without_trailing_zeros()} kg/m3"
   top = "the top {criterion.near_surface.text().without_trailing_zeros()} dbar"
   match mixed_layer.find(profile, criterion) {
-    :found(depth, reference) => "mixed-layer depth {depth} m ({rise} from {reference.depth()} m)"
+    :found(base, reference) =>
+      "mixed-layer depth {depth_text(profile, base, view)} m ({rise} from {reference.depth()} m)"
     :not_reached(reference) => "no mixed-layer depth (never {rise} from {reference.depth()} m)"
     :starts_too_deep => "no mixed-layer depth (no sample in {top})"
     :only_air => "no mixed-layer depth (only readings in the air in {top})"
   }
+}
+
+fn depth_text(profile: Profile, base: Sample, view: View) -> Text {
+  if view.is_cleaned and mixed_layer.gap_top(profile, base) is some(above) {
+    return "between {above.depth()} and {base.depth()}"
+  }
+
+  "{base.depth()}"
 }
 
 fn extent(profile: Profile) -> Text {
