@@ -77,7 +77,7 @@ fn run(options: Options) -> Outcome {
   }
 }
 
-// Reports on the casts that the mailbox mentions, and on all that are held.
+// Reports on the casts that the mailbox mentions, and on all that are held, unless cleaning helps.
 fn read_mailbox(folder: Path, file: Path?, view: View) -> Text {
   // What's saved has every part that arrived, and every part that was there before.
   claim if succeeds { Store.commit returned _ }
@@ -116,7 +116,9 @@ fn read_mailbox(folder: Path, file: Path?, view: View) -> Text {
 
     (cast, added) = store.add(number, delivery.casts.get(number) else Cast.new())
     new_parts += added
-    lines[number] = report.cast_line(number, cast, view)
+    if delivery.casts.has(number) or not view.cleans(cast) {
+      lines[number] = report.cast_line(number, cast, view)
+    }
   }
 
   store.commit()
@@ -127,7 +129,7 @@ fn read_mailbox(folder: Path, file: Path?, view: View) -> Text {
   }
 
   io.print_error(report.summary_line(delivery, new_parts))
-  numbers.map(number => lines[number]).join("")
+  numbers.filter_map(number => lines.get(number)).join("")
 }
 
 fn status(folder: Path, view: View) -> Outcome {

@@ -594,6 +594,52 @@ test "a raw cast is cleaned on request, and stays held in the folder" with scena
   })
 }
 
+test "read --clean lists the casts that it mentions, and those that are still held" with scenarios {
+  with_tool(() => {
+    first = whole_cast(1, [
+      "2,18,35 10,18,35 12,-999,-999 15,18,35",
+      "20,17,35 25,-9.990e-29,35 30,16,35",
+    ])
+    messages = first
+      + [ship.part(2, 1, 2, "2,18,35 10,NaN,35 20,17,35")]
+      + whole_cast(3, ["2,18,35 10,18,35", "2,18,35 10,18,35"])
+      + whole_cast(4, ["2,18,35 5,-999,35 10,18 20,17,35"])
+      + whole_cast(5, ["0,22,0.01 0.2,22,0.01 -999,-999,-999"])
+    cleaned = "cast 1: mixed-layer depth 19.828 m (+0.03 kg/m3 from 9.914 m); "
+      + "5 samples, 1.982 to 29.741 m; left out 2 bad\n"
+    held = """
+      cast 3: held: part 2 has the same samples as part 1
+      cast 4: held: part 1, sample 3: expected pressure, temperature and salinity, with commas between them
+      cast 5: held: cleaning leaves no samples
+
+      """
+    expect read(messages, "--clean").stdout == "{cleaned}cast 2: held: missing part 2 of 2\n{held}"
+    expect run_command("status cruise").stdout == """
+      cast 1: held: part 1, sample 3: the temperature isn't a number from -5 to 45
+      cast 2: held: missing part 2 of 2
+      cast 3: held: part 2 has the same samples as part 1
+      cast 4: held: part 1, sample 2: the temperature isn't a number from -5 to 45
+      cast 5: held: part 1, sample 3: the pressure isn't a number from -20 to 12000
+
+      """
+
+    expect read([ship.part(2, 2, 2, "30,16,35")], "--clean").stdout
+      == "cast 2: mixed-layer depth between 1.982 and 19.828 m (+0.03 kg/m3 from 1.982 m); "
+        + "3 samples, 1.982 to 29.741 m; left out 1 bad\n{held}"
+    expect read([first[0]], "--clean").stdout == cleaned + held
+    expect read([]).stdout == run_command("status cruise").stdout
+  })
+}
+
+test "a finished cast of which nothing is kept is only listed by a read of it" with scenarios {
+  with_tool(() => {
+    held = "cast 7: held: cleaning leaves no samples\n"
+    expect read([ship.part(7, 1, 1, "0,22,0.01")], "--clean").stdout == held
+    expect read([], "--clean").stdout == ""
+    expect run_command("status cruise --clean").stdout == held
+  })
+}
+
 test "a saved profile stays uncleaned" with scenarios {
   with_tool(() => {
     _ = read(whole_cast(15, ["9,18,34 2,18,34.5 8,18,35 2,18,35 10,18,35 12,17,35"]), "--clean")

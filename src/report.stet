@@ -14,6 +14,13 @@ pub fn View.profile(self, cast: Cast) -> Profile fails Hold {
   if @is_cleaned { cast.cleaned().profile } else { cast.profile() }
 }
 
+// Whether the cast is shown with a profile that cleaning gave it.
+pub fn View.cleans(self, cast: Cast) -> Bool {
+  if not @is_cleaned { return false }
+  _ = cast.cleaned() catch _ { return false }
+  true
+}
+
 pub fn cast_line(number: CastNumber, cast: Cast, view: View) -> Text {
   text = findings(cast, view) catch hold { "held: {hold_reason(cast, hold)}" }
   "cast {number}: {text}\n"
