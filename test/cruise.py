@@ -60,9 +60,28 @@ assert read("monday", monday) == [
 
 report = read("tuesday", list(lost.items()) + monday[::10])
 assert run("status", "cruise") == report and len(report) == CASTS
+assert run("status", "cruise", "--clean") == report
 for cast, line in zip(casts, report):
     with open(f"cruise/profiles/{cast}.csv") as profile:
         rows = [row.split(",") for row in profile][1:]
     assert [row[0] for row in rows] == [f"{i * STEP:.3f}" for i in range(SAMPLES)]
     depth = rows[first_cold_sample(cast)][1]
     assert line.startswith(f"cast {cast}: mixed-layer depth {depth} m "), line
+
+# The last cast again, as it came off the instrument: a soak, a fill value, a spike and an upcast.
+down = [f"{i * STEP:.3f},{20 if i < first_cold_sample(CASTS) else 10},35" for i in range(SAMPLES)]
+flaws = ["-999,-999,-999", f"{STEP * 1.5:.3f},20,36", down[1]]
+raw = ["0,22,0.01", "5,20,34", "10,20,34"] + down[:2] + flaws + down[2:] + down[::-1]
+text = "".join(f"{line}\n" for line in raw)
+with open("wednesday", "w") as mailbox:
+    mailbox.write(f"From ship Thu Jan  7 06:00:00 2027\nSubject: cast {CASTS + 1} part 1 of 1\n\n")
+    mailbox.write(f"# lines={len(raw)} crc32={zlib.crc32(text.encode()):08x}\n{text}")
+
+counts = f"1 bad, 1 air, {SAMPLES:,} upcast, 2 soak, 1 heave, 1 spike"
+assert run("read", "cruise", "wednesday", "--clean") == [
+    f"cast {CASTS + 1}: {report[-1].partition(': ')[2]}; left out {counts}"
+]
+with open(f"cruise/profiles/{CASTS}.csv") as profile:
+    saved = profile.read().splitlines()
+assert run("profile", "cruise", str(CASTS)) == saved
+assert run("profile", "cruise", str(CASTS + 1), "--clean") == saved
