@@ -1,6 +1,7 @@
 // Gathers the parts of one cast, and decides whether it can be processed.
 import json { Json }
 import ./cleaning { Cleaned }
+import ./mixed_layer { is_air }
 import ./parts { Ordinal, Part, Place }
 import ./profiles { Profile, Sample, SampleError }
 
@@ -174,6 +175,7 @@ pub type Hold =
 // Returns the parts in order, if the cast is complete and no chunk stands in for two of them.
 fn Cast.distinct_parts(self) -> List<Part> fails Hold {
   ordered = @parts_in_order() else fail Hold.incomplete
+  prove every part in @parts { ordered[part.place.number - 1] == part }
   if first_repeat(ordered) is some((at, earlier)) { fail Hold.repeated(at + 1, earlier + 1) }
   ordered
 }
@@ -231,6 +233,8 @@ pub fn Cast.profile(self) -> Profile fails Hold {
     every part in @parts { part.text.lines().is_empty() }
   }
 
+  claim never (fails Hold.nothing_kept)
+
   ordered = @distinct_parts()
   var samples = List<Sample>()
   for at, part in ordered {
@@ -249,17 +253,103 @@ pub fn Cast.profile(self) -> Profile fails Hold {
 }
 
 pub fn Cast.cleaned(self) -> Cleaned fails Hold {
+  claim (fails Hold.incomplete) == not @is_complete()
+
+  // Cleaning never hides a hole in a cast, two versions of a part, or a chunk that stands in for
+  // two.
+  claim if succeeds {
+    every part in @parts {
+      every number in 1..=part.place.total { @has_number(number) } and every other in @parts {
+        other == part or (other.place.number != part.place.number and not repeats(part, other))
+      }
+    }
+  }
+
+  // Each kept sample is a line of one of the parts, and the other lines are all counted.
+  claim if succeeds {
+    every sample in result.profile.samples {
+      any part in @parts { has_sample(part, sample) }
+    }
+  }
+
+  claim if succeeds {
+    @parts_in_order() is some(ordered) and result.line_count() == line_count(ordered)
+  }
+
+  claim if succeeds {
+    every part in @parts {
+      every line in part.text.lines() { has_three_columns(line) }
+    }
+  }
+
+  // A complete cast is only held for a repeated chunk, for a line without three columns, or for
+  // having no sample in the water.
+  claim if fails Hold.repeated(number, earlier) {
+    earlier < number and any a in @parts {
+      any b in @parts {
+        a.place.number == number and b.place.number == earlier and repeats(a, b)
+      }
+    }
+  }
+
+  claim if fails Hold.bad_sample(number, line, _) {
+    any part in @parts { part.place.number == number and has_broken_line(part, line) }
+  }
+
+  claim if fails Hold.no_samples or fails Hold.nothing_kept {
+    every part in @parts {
+      every line in part.text.lines() {
+        if sample_in(line) is some(sent) { is_air(sent) }
+      }
+    }
+  }
+
+  ordered = @distinct_parts()
   var lines = List<Sample?>()
-  for part in @distinct_parts() { lines += lines_to_clean(part) }
+  for at, part in ordered {
+    invariant lines.size == line_count(ordered[..at])
+    invariant every line in lines {
+      if line is some(sample) {
+        any done in @parts { has_sample(done, sample) }
+      }
+    }
+
+    invariant every done in ordered[..at] {
+      every line in done.text.lines() { has_three_columns(line) and lines.has(sample_in(line)) }
+    }
+
+    lines += lines_to_clean(part)
+  }
 
   if lines.is_empty() { fail Hold.no_samples }
   cleaning.clean(lines) else fail Hold.nothing_kept
 }
 
+spec fn line_count(ordered: [Part]) -> Int { ordered.sum(part => part.text.lines().size) }
+spec fn has_three_columns(line: Str) -> Bool { line.split(',').list().size == 3 }
+
+spec fn has_broken_line(part: Part, line: Int) -> Bool {
+  part.text.lines().get(line - 1) is some(text) and not has_three_columns(text)
+}
+
 // Returns each line's sample, or none for a line of three columns that has a bad value.
 fn lines_to_clean(part: Part) -> List<Sample?> fails Hold {
+  claim if succeeds {
+    result.size == part.text.lines().size and every i, line in part.text.lines() {
+      has_three_columns(line) and sample_in(line) == result[i]
+    }
+  }
+
+  claim if fails {
+    fails Hold.bad_sample(number, line, _)
+      and number == part.place.number
+      and has_broken_line(part, line)
+  }
+
   var lines = List<Sample?>()
   for index, line in part.text.lines() {
+    invariant lines.size == index
+
     sample = Sample.parse(line) catch e {
       if e is :not_three_values { fail Hold.bad_sample(part.place.number, index + 1, e) }
       lines.push(none)

@@ -157,6 +157,9 @@ fn status(folder: Path, view: View) -> Outcome {
 }
 
 fn profile_csv(folder: Path, number: CastNumber, view: View) -> Text {
+  // It changes no file.
+  claim never uses files except [files.read, io.lock, io.sync]
+
   store = Store.open(folder)
   if not store.numbers().has(number) { fail error.other("cast {number} is unknown") }
 

@@ -14,7 +14,7 @@ pub type MixedLayer =
   | starts_too_deep
   | only_air  // There are samples near the surface, but none is in the water.
 
-spec fn is_air(sample: Sample) -> Bool { sample.pressure < 1 and sample.salinity < 2 }
+pub spec fn is_air(sample: Sample) -> Bool { sample.pressure < 1 and sample.salinity < 2 }
 
 spec fn is_reference(profile: Profile, criterion: Criterion, reference: Sample) -> Bool {
   profile.samples.has(reference)
@@ -81,6 +81,17 @@ const widest_step: Decibars = 5
 // Returns the sample just above the base, if it's so far above that the layer may end anywhere
 // between the two.
 pub fn gap_top(profile: Profile, base: Sample) -> Sample? {
+  claim if result is some(above) {
+    profile.samples.has(above)
+      and base.pressure - above.pressure > 5
+      and every sample in profile.samples { not (above.pressure < sample.pressure < base.pressure) }
+  }
+
+  // One depth alone is only given if a sample lies within 5 dbar above it.
+  claim if result is none and profile.top().pressure < base.pressure {
+    any sample in profile.samples { 0 < base.pressure - sample.pressure <= 5 }
+  }
+
   above = try profile.samples.last_where(sample => sample.pressure < base.pressure)
   if base.pressure - above.pressure > widest_step { above } else { none }
 }
