@@ -61,9 +61,47 @@ up to 0.3% elsewhere.
 A sample with a pressure under 1 dbar and a salinity under 2 is in the air. It stays in the profile,
 but is never either of those two samples.
 
+## Cleaning
+Every command takes `--clean`, for casts that were sent raw. It only changes what's printed: saved
+profiles stay uncleaned, and a cast with a bad value stays held in the folder. To keep a cleaned
+profile, redirect `profile FOLDER CAST --clean` to a file.
+
+The lines are taken in order of part and line. Six steps leave samples out, each working on what the
+earlier ones left:
+
+| Step | What it leaves out |
+|-|-|
+| `bad` | A line of three columns with a value that's flagged, out of range or not a number. |
+| `air` | A reading in the air. |
+| `upcast` | Everything after the first sample at the greatest pressure. |
+| `soak` | Among the samples before the first that's deeper than 30 dbar (all, if none is), it finds those at least 3 dbar shallower than an earlier one. Everything before the shallowest of them (the last, if tied) goes. |
+| `heave` | A sample that's no deeper than some earlier one. |
+| `spike` | A sample whose potential density is at least 0.02 kg/m3 above both its neighbors', or that far below both. All are judged at once, and the first and last are never spikes. |
+
+A cast's line then describes the kept samples, and ends with what was left out:
+
+    cast 2: mixed-layer depth between 1.982 and 19.828 m (+0.03 kg/m3 from 1.982 m); 3 samples, 1.982 to 29.741 m; left out 1 bad
+
+It gives two depths if the kept sample just above the depth's is more than 5 dbar shallower, since
+the layer may end anywhere between them.
+
+A cast is still held for a missing or conflicting part, two parts with the same samples or a line
+without exactly three columns, or if no sample is kept. `read --clean` reports the casts that its
+mailbox mentions, and those of the folder's held casts that are held even with cleaning.
+
 ## Limits
 - Attached emails aren't read, so a part that's forwarded as an attachment counts as missing.
-- An upcast is merged with the downcast by pressure, with no warning, which can give a wrong depth.
+- Without `--clean`, an upcast is merged with the downcast by pressure, with no warning, which can
+  give a wrong depth.
+
+Cleaning's rules are simple, and they miss:
+- **Spikes of two samples.** Each has a neighbor like itself, so both are kept, and can give a wrong
+  depth.
+- **A wild pressure that's in range.** If it's the greatest, it's taken for the bottom, and all that
+  follows goes as upcast. Otherwise a deep one makes the samples after it heave, until they pass it,
+  and a shallow one in the top 30 dbar can be taken for the end of a soak.
+- **A cast sent from the bottom up.** Only its first sample is kept, and the rest go as upcast.
+- **A soak with no rise after it.** Its samples are kept, so set `--near-surface` below it.
 
 Three faults are caught only by simple rules:
 - **A part that's sent under a wrong number** holds its cast if two parts then have identical sample
@@ -83,7 +121,7 @@ the label, the chunks and the header's numbers in the mail, taking the added spa
 and that a chunk isn't another message's. It's proved that no space is taken off a chunk that passes
 as it came.
 
-**Held casts.** It's proved that:
+**Held casts.** Without `--clean`, it's proved that:
 - A cast gets a profile only if each part from 1 to n is there in exactly one version, and they all
   agree on n. Such a cast is only held for two parts with the same lines, for a line that isn't a
   sample, or for having no lines.
@@ -98,7 +136,7 @@ none of them is intact.
 
 **Profiles.** It's proved that:
 - A profile is in strictly increasing pressure. Each of its samples is a line of one of the cast's
-  parts, and every line of every part has its pressure in the profile.
+  parts, and without `--clean`, every line of every part has its pressure in the profile.
 - Given the densities, the mixed-layer depth is that of the first sample in the water past the
   threshold, and lies between the top and the bottom of the profile. It's never measured from a
   sample that the rule above puts in the air.
@@ -106,6 +144,22 @@ none of them is intact.
 Only tested: reading a line's numbers, the formulas for density (against UNESCO's check values) and
 depth, and the CSV. At a repeated pressure, stitching is proved to keep the first sample that it's
 given. That it's given them in order of part and line is only tested.
+
+**Cleaning.** It's proved that:
+- A cast is only cleaned if each part from 1 to n is there in exactly one version, no two have
+  identical lines unless they're empty, and every line has three columns. Such a cast is only held
+  if it has no sample in the water.
+- Each kept sample is a line of one of the parts, unchanged and not in the air, and they're in
+  strictly increasing pressure. The kept samples and the six counts add up to the number of lines.
+- The greatest pressure that was measured in the water is always kept.
+- Given its samples and their densities, each of `upcast`, `soak`, `heave` and `spike` leaves out
+  just what the table says.
+- A gap is found exactly when the sample just above the depth's is more than 5 dbar shallower.
+
+Only tested, against a plain version: the order of the steps, and that each count goes with the
+right step. Also only tested: that the lines are taken in order, what's printed, which line a reason
+names if there are several, which casts `read --clean` lists and `profile` refuses, and that the
+folder ends the same with or without `--clean`.
 
 **The folder.** It's proved that:
 - A cast is only recorded as finished if it's complete, and its archive and its own profile have
@@ -117,6 +171,7 @@ given. That it's given them in order of part and line is only tested.
 - Once `status` has opened the folder, no archive that can't be read makes it give up.
 - An archive is only saved after pending.json has been found or saved.
 - The profile of every held cast is removed before pending.json is saved.
+- `profile` only reads, locks and syncs files.
 
 These proofs are about one run, and stop at the calls that read, save and remove files. Only tested:
 that saved JSON reads back the same; that the order of the mail and of the days makes no difference;
