@@ -174,8 +174,11 @@ pub type Hold =
 
 // Returns the parts in order, if the cast is complete and no chunk stands in for two of them.
 fn Cast.distinct_parts(self) -> List<Part> fails Hold {
+  claim if succeeds {
+    every part in @parts { result[part.place.number - 1] == part }
+  }
+
   ordered = @parts_in_order() else fail Hold.incomplete
-  prove every part in @parts { ordered[part.place.number - 1] == part }
   if first_repeat(ordered) is some((at, earlier)) { fail Hold.repeated(at + 1, earlier + 1) }
   ordered
 }

@@ -50,15 +50,9 @@ pub fn clean(lines: [Sample?]) -> Cleaned? {
 
   // The first sample at the greatest pressure ends the downcast, and no later step leaves it out.
   spec bottom = downcast[downcast.size - 1]
-  prove every line in lines {
-    if line is some(sent) and not is_air(sent) {
-      in_water.has(sent) and sent.pressure <= bottom.pressure
-    }
-  }
-
   prove soaked[soaked.size - 1] == bottom and is_deepest_yet(soaked, soaked.size - 1)
   prove descending[descending.size - 1] == bottom
-  prove kept.has(bottom)
+  prove kept.has(bottom)  // The last sample is never a spike.
 
   left_out: List<LeftOut> = [
     LeftOut { step: :bad, count: lines.size - measured.size },

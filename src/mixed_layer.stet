@@ -67,7 +67,10 @@ pub fn find(profile: Profile, criterion: Criterion) -> MixedLayer {
   surface_density = reference.density()
   for i in at + 1..samples.size {
     if samples[i].is_in_water() and samples[i].density() - surface_density >= criterion.threshold {
+      // The base is at or below the top in pressure, and so in depth too.
       proof seawater.depth_grows_with_pressure(profile.top().pressure, samples[i].pressure)
+
+      // The same goes for the bottom.
       proof seawater.depth_grows_with_pressure(samples[i].pressure, profile.bottom().pressure)
       return :found(samples[i], reference)
     }
