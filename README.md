@@ -32,7 +32,7 @@ Restore that file, or read the mail into a new folder.
 If a finished cast's archive is missing or damaged, `status` says so in that cast's place, reports
 the others and exits with 2. A `read` that mentions the cast stops. Restore the archive, or discard
 the whole cast, which drops its profile too, and read its mail afresh. No other finished cast can be
-discarded.
+discarded, unless `status` without `--clean` now calls it held.
 
 The lines about casts go to standard output, and the rest to standard error. The exit code is 0 even
 if casts are held or parts are refused, 2 if the command couldn't be carried out in full, and 3 if

@@ -101,3 +101,12 @@ test "a difference of exactly 0.02 makes a spike, in either direction" {
   expect not is_spike(25, 25.0199, 24) and not is_spike(26, 24.9801, 25)
   expect not is_spike(24, 25, 26)
 }
+
+test "the rules miss what README.md says that they do" {
+  expect kept_pressures("2,18,35 4,18,36 6,18,36 8,18,35") == "2 4 6 8"
+  expect kept_pressures("2,18,35 900,18,35 6,18,35 8,18,35") == "2 900"
+  expect kept_pressures("2,18,35 45,18,35 6,18,35 8,18,35 50,18,35") == "2 45 50"
+  expect kept_pressures("2,18,35 20,18,35 1,18,35 22,18,35") == "1 22"
+  expect kept_pressures("40,15,35 20,17,35 2,18,35") == "40"
+  expect kept_pressures("2,18,33 10,18,34 11,18,35 20,18,35") == "2 10 11 20"
+}
