@@ -1,10 +1,10 @@
 # Notes
 
 ## Open questions about the spec
-- **Should every `read --clean` list a finished cast of which cleaning leaves no samples?** That's a
-  cast with only readings in the air. We take "held even with cleaning" to mean held both with and
-  without it, so it's listed by `status --clean`, and by a `read --clean` that mentions it. To list
-  it every time, each `read --clean` would have to open every archive.
+- **Should `--near-surface top` measure from a first row that's a reading in the air?** The ticket
+  asks for the first row that `profile` prints, but rule 8 forbids that row. We keep rule 8, and
+  measure from the shallowest sample in the water. Otherwise any cast that began recording on deck
+  would have its mixed layer end at its first wet sample. The two only differ without `--clean`.
 
 ## Rules that must always hold
 1. A cast is processed only when every part from 1 to n is there exactly once, with the right line
@@ -17,7 +17,7 @@
 6. A part that was read is never lost, unless I discard it. The order of the mail, and how it's
    split between days, make no difference.
 7. No cast is finished from a chunk that stands in for two parts, or from a flagged reading.
-8. No depth is measured from a reading in the air.
+8. No depth is measured from a reading in the air, even with `--near-surface top`.
 9. A lost archive never hides another cast's result, and a finished cast with a sound archive can't
    be discarded, unless it's now held without `--clean`.
 10. Every line of a cleaned cast is either kept unchanged, in strictly increasing pressure, or
@@ -25,6 +25,9 @@
 11. Cleaning never gives a depth or a profile for a cast with a missing or conflicting part, or two
     parts with the same samples.
 12. The folder ends the same with or without `--clean`, and `profile` changes no file.
+13. With `--near-surface top`, no cast goes without a depth just because it begins too deep.
+14. `top` only changes what's printed. The folder ends the same with or without it.
+15. A number for `--near-surface`, or no setting, gives the answers that it gave before `top`.
 
 ## Other rules
 - A damaged copy isn't a conflict. It's reported once and counts as missing, and its subject's total
@@ -77,3 +80,7 @@
   cleaning gives it a depth, and refuses a finished one of which cleaning leaves no samples.
 - `profile` works from the cast's parts, so an edited or deleted profiles/CAST.csv makes no
   difference to it.
+- A finished cast of which cleaning leaves no samples is listed by `status --clean`, and by a
+  `read --clean` that mentions it, but by no other read.
+- With `--near-surface top`, a cast that has no sample in the water gets
+  `no mixed-layer depth (only readings in the air in the cast)`, even if it has just one sample.
