@@ -65,7 +65,11 @@ claim never uses Store.forget except [discard]
 data Outcome { output: Text, exit_code: u8 = 0 }
 
 fn run(options: Options) -> Outcome {
-  criterion = Criterion { threshold: options.threshold, near_surface: options.near_surface }
+  criterion = Criterion {
+    threshold: options.threshold,
+    near_surface: :down_to(options.near_surface),
+  }
+
   view = View { criterion, is_cleaned: options.clean }
   match options.command {
     :read(folder, file) => Outcome { output: read_mailbox(folder.path(), file.path(), view) }

@@ -4,9 +4,14 @@ import ./seawater { Decibars, Density, Pressure }
 
 pub type Threshold = Density where it > 0
 
-// The near-surface sample is the deepest one in the water whose pressure is at most `near_surface`.
-// That skips the top few meters, which the ship stirs and the sun warms.
-pub data Criterion { threshold: Threshold, near_surface: Pressure }
+// Which of the samples in the water is the near-surface one.
+pub type NearSurface =
+  | top  // The shallowest, however deep that is.
+  // The deepest whose pressure is at most this. That skips the top few meters, which the ship stirs
+  // and the sun warms.
+  | down_to(limit: Pressure)
+
+pub data Criterion { threshold: Threshold, near_surface: NearSurface }
 
 pub type MixedLayer =
   | found(base: Sample, reference: Sample)  // The mixed-layer depth is the base's.
@@ -16,14 +21,19 @@ pub type MixedLayer =
 
 pub spec fn is_air(sample: Sample) -> Bool { sample.pressure < 1 and sample.salinity < 2 }
 
+spec fn is_too_deep(sample: Sample, criterion: Criterion) -> Bool {
+  criterion.near_surface is :down_to(limit) and sample.pressure > limit
+}
+
 spec fn is_reference(profile: Profile, criterion: Criterion, reference: Sample) -> Bool {
   profile.samples.has(reference)
-    and reference.pressure <= criterion.near_surface
+    and not is_too_deep(reference, criterion)
     and not is_air(reference)
     and every sample in profile.samples {
-      sample.pressure <= reference.pressure
-        or sample.pressure > criterion.near_surface
-        or is_air(sample)
+      is_air(sample) or match criterion.near_surface {
+        :top => sample.pressure >= reference.pressure
+        :down_to(limit) => sample.pressure <= reference.pressure or sample.pressure > limit
+      }
     }
 }
 
@@ -43,11 +53,9 @@ pub fn find(profile: Profile, criterion: Criterion) -> MixedLayer {
       }
     :not_reached(reference) => is_reference(profile, criterion, reference)
       and every sample in profile.samples { not is_past(sample, reference, criterion) }
-    :starts_too_deep => every sample in profile.samples { sample.pressure > criterion.near_surface }
-    :only_air => profile.top().pressure <= criterion.near_surface
-      and every sample in profile.samples {
-        sample.pressure > criterion.near_surface or is_air(sample)
-      }
+    :starts_too_deep => every sample in profile.samples { is_too_deep(sample, criterion) }
+    :only_air => not is_too_deep(profile.top(), criterion)
+      and every sample in profile.samples { is_too_deep(sample, criterion) or is_air(sample) }
   }
 
   // Whatever the criterion, nobody is given a depth that the instrument didn't pass through.
@@ -59,10 +67,15 @@ pub fn find(profile: Profile, criterion: Criterion) -> MixedLayer {
   claim if result is :found(base, reference) { not is_air(reference) and not is_air(base) }
 
   samples = profile.samples
-  if profile.top().pressure > criterion.near_surface { return :starts_too_deep }
-  at = samples.find_last_where(
-    sample => sample.pressure <= criterion.near_surface and sample.is_in_water()
-  ) else return :only_air
+  position = match criterion.near_surface {
+    :top => samples.find_where(sample => sample.is_in_water())
+    :down_to(limit) => {
+      if profile.top().pressure > limit { return :starts_too_deep }
+      samples.find_last_where(sample => sample.pressure <= limit and sample.is_in_water())
+    }
+  }
+
+  at = position else return :only_air
   reference = samples[at]
   surface_density = reference.density()
   for i in at + 1..samples.size {

@@ -1,6 +1,7 @@
 import ./profiles
 
-const usual = Criterion { threshold: 0.03, near_surface: 10 }
+const usual = Criterion { threshold: 0.03, near_surface: :down_to(10) }
+const from_top = Criterion { ..usual, near_surface: :top }
 
 fn profile_of(lines: Str) -> Profile {
   profiles.stitch(lines.words().map(line => Sample.parse(line))) else panic("there are samples")
@@ -14,7 +15,7 @@ test "the first sample past the threshold counts, even if lighter water lies bel
 test "the warm skin above the near-surface sample is skipped" {
   profile = profile_of("-0.2,25,0 1,22,35 9,20,35 11,20,35 100,15,35")
   expect find(profile, usual) == :found(Sample.parse("100,15,35"), Sample.parse("9,20,35"))
-  expect find(profile, Criterion { ..usual, near_surface: 1 })
+  expect find(profile, Criterion { ..usual, near_surface: :down_to(1) })
     == :found(Sample.parse("9,20,35"), Sample.parse("1,22,35"))
 }
 
@@ -44,6 +45,26 @@ test "a reading is in the air only if it's both under 1 dbar and under a salinit
   water = each("1,20,1.9999", "0.999,20,2", "-0.5,20,35")
   expect find(profile_of(water), usual) == :not_reached(Sample.parse(water))
   expect find(profile_of("0.999,20,1.9999 20,20,35"), usual) == :only_air
+}
+
+test "the top is the shallowest sample, however deep that is" {
+  first = each("-0.5,20,35", "2,20,35", "10.001,20,35", "11000,20,35")
+  expect find(profile_of("12000,10,35 {first}"), from_top)
+    == :found(Sample.parse("12000,10,35"), Sample.parse(first))
+  expect find(profile_of(first), from_top) == :not_reached(Sample.parse(first))
+}
+
+test "a thin fresh layer is found from the top" {
+  expect find(profile_of("2,18,33 4,18,33.01 6,18,33.1 10,18,35 50,16,35"), from_top)
+    == :found(Sample.parse("6,18,33.1"), Sample.parse("2,18,33"))
+}
+
+test "the top is never a reading in the air" {
+  air = "-0.3,22,0 0.999,22,1.9999"
+  expect find(profile_of("{air} 15,18,35 30,18,35 60,14,35"), from_top)
+    == :found(Sample.parse("60,14,35"), Sample.parse("15,18,35"))
+  expect find(profile_of("{air} 15,18,35"), from_top) == :not_reached(Sample.parse("15,18,35"))
+  expect find(profile_of(air), from_top) == :only_air
 }
 
 test "a gap is more than 5 dbar from the sample just above" {

@@ -45,13 +45,17 @@ pub fn unreadable_line(number: CastNumber) -> Text { "cast {number}: its archive
 fn mixed_layer_text(profile: Profile, view: View) -> Text {
   criterion = view.criterion
   rise = "+{criterion.threshold.text().without_trailing_zeros()} kg/m3"
-  top = "the top {criterion.near_surface.text().without_trailing_zeros()} dbar"
+  searched = match criterion.near_surface {
+    :top => "the cast"
+    :down_to(limit) => "the top {limit.text().without_trailing_zeros()} dbar"
+  }
+
   match mixed_layer.find(profile, criterion) {
     :found(base, reference) =>
       "mixed-layer depth {depth_text(profile, base, view)} m ({rise} from {reference.depth()} m)"
     :not_reached(reference) => "no mixed-layer depth (never {rise} from {reference.depth()} m)"
-    :starts_too_deep => "no mixed-layer depth (no sample in {top})"
-    :only_air => "no mixed-layer depth (only readings in the air in {top})"
+    :starts_too_deep => "no mixed-layer depth (no sample in {searched})"
+    :only_air => "no mixed-layer depth (only readings in the air in {searched})"
   }
 }
 
