@@ -6,16 +6,17 @@ import system
 import ./casts { Cast }
 import ./mail { CastNumber }
 import ./mailbox
-import ./mixed_layer { Criterion, Threshold }
+import ./mixed_layer { Criterion, NearSurface, Threshold }
 import ./parts { Ordinal }
 import ./report { View }
-import ./seawater { Pressure }
 import ./store { LostArchive, Store, Unreadable }
 
 // Reassembles the casts that a ship sent as emails, and finds their mixed-layer depths.
 data Options {
   threshold: Threshold = 0.03,  // the rise in density that ends the mixed layer, in kg/m3
-  near_surface: Pressure = 10,  // compare with the deepest water sample down to this pressure
+  // compare with the deepest water sample down to this pressure (-20 to 12000), or with each
+  // cast's shallowest if it's the word top
+  near_surface: NearSurface = :down_to(10),
   clean: Bool,  // leave bad values, air, upcast, soak, heave and spikes out of what's printed
   command: Command,
 }
@@ -65,11 +66,7 @@ claim never uses Store.forget except [discard]
 data Outcome { output: Text, exit_code: u8 = 0 }
 
 fn run(options: Options) -> Outcome {
-  criterion = Criterion {
-    threshold: options.threshold,
-    near_surface: :down_to(options.near_surface),
-  }
-
+  criterion = Criterion { threshold: options.threshold, near_surface: options.near_surface }
   view = View { criterion, is_cleaned: options.clean }
   match options.command {
     :read(folder, file) => Outcome { output: read_mailbox(folder.path(), file.path(), view) }

@@ -11,6 +11,22 @@ pub type NearSurface =
   // and the sun warms.
   | down_to(limit: Pressure)
 
+pub NearSurface is Shown, FromText {
+  misfit = "must be -20 to 12000, with at most 3 decimal places, or the word top"
+
+  fn text(self) -> Text {
+    match self {
+      :top => "top"
+      :down_to(limit) => limit.text()
+    }
+  }
+
+  fn read(text: Str) -> NearSurface? {
+    if text == "top" { return :top }
+    :down_to(try Pressure.of(try Decibars.read(text)))
+  }
+}
+
 pub data Criterion { threshold: Threshold, near_surface: NearSurface }
 
 pub type MixedLayer =

@@ -67,6 +67,10 @@ test "the top is never a reading in the air" {
   expect find(profile_of(air), from_top) == :only_air
 }
 
+test "every pressure is read as a near-surface limit" (limit: Pressure) {
+  expect NearSurface.read("{limit}") == :down_to(limit)
+}
+
 test "a gap is more than 5 dbar from the sample just above" {
   profile = profile_of("1,20,35 10,20,35 15,20,35 20.001,20,35")
   expect profile.samples.map(base => gap_top(profile, base)?.pressure) == [none, 1, none, 15]
