@@ -1189,3 +1189,50 @@ test "the folder ends the same with or without cleaning" (steps: RawSteps) with 
     expect files_in("plain") == files_in("cleaned")
   })
 }
+
+test "the folder ends the same with or without top" (steps: RawSteps, is_cleaned: Bool)
+    with scenarios {
+  set_time_limit(120s)
+  usual = if is_cleaned { "--clean" } else { "" }
+  from_top = "{usual} --near-surface top"
+  with_tool(() => {
+    for step in [RawStep.receive(1, 1, 2, :steady)] + steps {
+      (plain, topped) = (step.run("plain", usual), step.run("topped", from_top))
+      expect (plain.exit_code, plain.stderr) == (topped.exit_code, topped.stderr)
+      expect held_lines(plain) == held_lines(topped)
+      expect files_in("plain").has("pending.json") and files_in("plain") == files_in("topped")
+    }
+
+    for cast in 1..=2 {
+      expect run_command("profile plain {cast} {usual}")
+        == run_command("profile topped {cast} {from_top}")
+    }
+
+    _ = run_command("status topped {from_top}")
+    expect files_in("plain") == files_in("topped")
+  })
+}
+
+fn held_lines(result: CommandResult) -> Text {
+  result.stdout.lines().filter(line => line.contains(": held: ")).join("\n")
+}
+
+type Dbar = Int where 1 <= it <= 60
+type Degrees = Int where 15 <= it <= 18
+type WaterSamples = List<(Dbar, Degrees)> where 1 <= it.size <= 8
+
+test "top gives what the pressure of the profile's first row would" (
+  samples: WaterSamples,
+  is_cleaned: Bool,
+) with scenarios {
+  set_time_limit(120s)
+  options = if is_cleaned { "--clean" } else { "" }
+  lines = samples.map(((pressure, temperature)) => "{pressure},{temperature},35")
+  with_tool(() => {
+    line = read(whole_cast(7, [lines.join(" ")]), "{options} --near-surface top").stdout
+    csv = run_command("profile cruise 7 {options}").stdout
+    [pressure, depth, ..] = csv.lines()[1].split(',').list() else panic("a row has five columns")
+    expect line.contains(" from {depth} m); ")
+    expect line == run_command("status cruise {options} --near-surface {pressure}").stdout
+  })
+}

@@ -3,6 +3,7 @@
 # To try a larger one, pass the number of casts, of parts in each, and of samples in each part.
 import os
 import random
+import re
 import subprocess
 import sys
 import time
@@ -61,6 +62,8 @@ assert read("monday", monday) == [
 report = read("tuesday", list(lost.items()) + monday[::10])
 assert run("status", "cruise") == report and len(report) == CASTS
 assert run("status", "cruise", "--clean") == report
+from_top = run("status", "cruise", "--near-surface", "top")
+assert from_top == [re.sub(r"from \S+ m", "from 0.000 m", line) for line in report]
 for cast, line in zip(casts, report):
     with open(f"cruise/profiles/{cast}.csv") as profile:
         rows = [row.split(",") for row in profile][1:]
