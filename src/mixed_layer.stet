@@ -82,6 +82,16 @@ pub fn find(profile: Profile, criterion: Criterion) -> MixedLayer {
   // Nor one that's measured from a reading in the air, or at one.
   claim if result is :found(base, reference) { not is_air(reference) and not is_air(base) }
 
+  // From the top, a cast that has water is always measured, however deep it begins.
+  claim if criterion.near_surface is :top and profile.samples.any(sample => not is_air(sample)) {
+    result is :found(_, _) | :not_reached(_)
+  }
+
+  // And it's measured from its first row, unless that's in the air.
+  claim if criterion.near_surface is :top and not is_air(profile.top()) {
+    result is :found(_, reference) | :not_reached(reference) and reference == profile.top()
+  }
+
   samples = profile.samples
   position = match criterion.near_surface {
     :top => samples.find_where(sample => sample.is_in_water())
