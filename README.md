@@ -61,6 +61,13 @@ up to 0.3% elsewhere.
 A sample with a pressure under 1 dbar and a salinity under 2 is in the air. It stays in the profile,
 but is never either of those two samples.
 
+With `--near-surface top`, which every command takes, each cast's near-surface sample is its own
+shallowest one in the water, however deep that is. That's the first row that `profile` prints with
+the same options, not counting readings in the air. So with `--clean`, it's the shallowest that's
+kept. The cast's line gives its depth after `from`, and nothing that's saved changes:
+
+    cast 1: mixed-layer depth 39.654 m (+0.03 kg/m3 from 11.897 m); 4 samples, 11.897 to 59.479 m
+
 ## Cleaning
 Every command takes `--clean`, for casts that were sent raw. It only changes what's printed: saved
 profiles stay uncleaned, and a cast with a bad value stays held in the folder. To keep a cleaned
@@ -93,6 +100,8 @@ mailbox mentions, and those of the folder's held casts that are held even with c
 - Attached emails aren't read, so a part that's forwarded as an attachment counts as missing.
 - Without `--clean`, an upcast is merged with the downcast by pressure, with no warning, which can
   give a wrong depth.
+- With `--near-surface top`, a cast that begins below the mixed layer gets a depth that's too deep,
+  so look at the depth after `from`. A sun-warmed surface can give one that's too shallow.
 
 Cleaning's rules are simple, and they miss:
 - **Spikes of two samples.** Each has a neighbor like itself, so both are kept, and can give a wrong
@@ -101,7 +110,8 @@ Cleaning's rules are simple, and they miss:
   follows goes as upcast. Otherwise a deep one makes the samples after it heave, until they pass it,
   and a shallow one in the top 30 dbar can be taken for the end of a soak.
 - **A cast sent from the bottom up.** Only its first sample is kept, and the rest go as upcast.
-- **A soak with no rise after it.** Its samples are kept, so set `--near-surface` below it.
+- **A soak with no rise after it.** Its samples are kept, so set `--near-surface` to a pressure
+  below it, and not to `top`.
 
 Three faults are caught only by simple rules:
 - **A part that's sent under a wrong number** holds its cast if two parts then have identical sample
@@ -140,10 +150,13 @@ none of them is intact.
 - Given the densities, the mixed-layer depth is that of the first sample in the water past the
   threshold, and lies between the top and the bottom of the profile. It's never measured from a
   sample that the rule above puts in the air.
+- With `top`, a profile that has a sample in the water is always measured from the shallowest such
+  sample. It only goes without a depth if no later one in the water is dense enough.
 
 Only tested: reading a line's numbers, the formulas for density (against UNESCO's check values) and
 depth, and the CSV. At a repeated pressure, stitching is proved to keep the first sample that it's
-given. That it's given them in order of part and line is only tested.
+given. That it's given them in order of part and line is only tested. So are reading
+`--near-surface`, and that the folder ends the same with or without `top`.
 
 **Cleaning.** It's proved that:
 - A cast is only cleaned if each part from 1 to n is there in exactly one version, no two have
