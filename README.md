@@ -124,75 +124,84 @@ Three faults are caught only by simple rules:
   been finished, the folder looks like a new cruise, and its held parts are lost without a word.
 
 ## What's proved, and what's tested
-**Parts.** Once a message's label and chunks have been found, it's proved that a chunk is accepted
-exactly when it has the line count and checksum that its header gives, and that it's then added,
-unchanged, to the cast that the label names. An identical copy adds nothing. Only tested: finding
-the label, the chunks and the header's numbers in the mail, taking the added spaces off flowed text,
-and that a chunk isn't another message's. It's proved that no space is taken off a chunk that passes
-as it came.
+The proofs begin after the mail has been read, and end before anything is printed. Only tested:
+- **Reading the mail:** which cast and part a message is, decoding its text, and finding its chunks
+  and their headers' numbers. A chunk that's filed under the wrong cast passes every proof below.
+- **The numbers:** reading a sample line, and the formulas for depth and density. Density is tested
+  against UNESCO's check values.
+- **The options and the output:** reading the options and acting on them, the CSV, and all that's
+  printed. That includes which casts are listed, and which reason or line is named if there are
+  several.
 
-**Held casts.** Without `--clean`, it's proved that:
-- A cast gets a profile only if each part from 1 to n is there in exactly one version, and they all
-  agree on n. Such a cast is only held for two parts with the same lines, for a line that isn't a
-  sample, or for having no lines.
-- No cast gets a profile if two of its parts have identical lines, unless they're empty, or if any
-  number in it reads as the bad-value flag.
-- The parts that are found to be missing or in conflict, and the totals that are found, are exactly
-  the right ones, in order and with none twice. An incomplete cast is always given a reason.
+**Parts.** It's proved that:
+- A chunk is accepted exactly when its decoded text has the line count and checksum in its header.
+  It's then added, unchanged, to the cast that its message was taken to name.
+- An identical copy adds nothing.
+- No space is taken off a chunk that passes as it came. Taking the added spaces off other flowed
+  text is only tested.
 
-Only tested: the words and numbers that the report prints, which casts it covers, which reason it
-gives if there are several, the flag's spellings, and how many parts a cast is taken to have while
-none of them is intact.
+**Held casts.** Here a part is one that was accepted, and n is the total that those parts give. It's
+proved that:
+- A cast only gets a profile if it's complete, even with `--clean`. That means that each part from 1
+  to n is there in exactly one version, and they all agree on n.
+- No cast gets a profile if two of its parts have identical lines, unless they're empty.
+- Without `--clean`, no cast gets a profile if any number in it reads as exactly -9.990e-29, the
+  bad-value flag. The flag's spellings are only tested.
+- Without `--clean`, a complete cast is only held for two parts with the same lines, for a line that
+  isn't a sample, or for having no lines.
+- The lists of missing parts, conflicting parts and totals are exactly right, in order and with none
+  twice. An incomplete cast is always given a reason.
+
+Only tested: what n is taken to be while a cast has no accepted part.
 
 **Profiles.** It's proved that:
-- A profile is in strictly increasing pressure. Each of its samples is a line of one of the cast's
-  parts, and without `--clean`, every line of every part has its pressure in the profile.
-- Given the densities, the mixed-layer depth is that of the first sample in the water past the
-  threshold, and lies between the top and the bottom of the profile. It's never measured from a
-  sample that the rule above puts in the air.
-- With `top`, a profile that has a sample in the water is always measured from the shallowest such
-  sample. It only goes without a depth if no later one in the water is dense enough.
-
-Only tested: reading a line's numbers, the formulas for density (against UNESCO's check values) and
-depth, and the CSV. At a repeated pressure, stitching is proved to keep the first sample that it's
-given. That it's given them in order of part and line is only tested. So are reading
-`--near-surface`, and that the folder ends the same with or without `top`.
+- A profile is in strictly increasing pressure, and each of its samples is a line of one of the
+  cast's parts. Without `--clean`, every line of every part has its pressure in the profile.
+- At a repeated pressure, the first sample is kept. That the samples are taken in order of part and
+  line is only tested.
+- The mixed-layer depth is that of the first sample in the water that's below the near-surface one
+  and past the threshold. It lies between the top and the bottom of the profile.
+- The near-surface sample is the deepest one in the water down to `--near-surface`, or with `top`,
+  the shallowest. It's never one that the rule above puts in the air.
+- With `top`, a profile that has a sample in the water only goes without a depth if no later one in
+  the water is dense enough.
 
 **Cleaning.** It's proved that:
-- A cast is only cleaned if each part from 1 to n is there in exactly one version, no two have
-  identical lines unless they're empty, and every line has three columns. Such a cast is only held
-  if it has no sample in the water.
-- Each kept sample is a line of one of the parts, unchanged and not in the air, and they're in
-  strictly increasing pressure. The kept samples and the six counts add up to the number of lines.
-- The greatest pressure that was measured in the water is always kept.
-- Given its samples and their densities, each of `upcast`, `soak`, `heave` and `spike` leaves out
-  just what the table says.
-- A gap is found exactly when the sample just above the depth's is more than 5 dbar shallower.
+- A complete cast is cleaned unless two parts have the same lines, a line doesn't have exactly three
+  columns, or every line is bad or in the air.
+- No kept sample is changed or in the air. The kept samples and the six counts add up to the number
+  of lines.
+- Of the lines that aren't bad or in the air, one with the greatest pressure is always kept.
+- Each of `upcast`, `soak`, `heave` and `spike`, on its own, picks just the samples that the table
+  says.
+- A gap, which gets two depths, is found exactly when the kept sample just above the depth's is more
+  than 5 dbar shallower.
 
-Only tested, against a plain version: the order of the steps, and that each count goes with the
-right step. Also only tested: that the lines are taken in order, what's printed, which line a reason
-names if there are several, which casts `read --clean` lists and `profile` refuses, and that the
-folder ends the same with or without `--clean`.
+Only tested, against a plain version: that the lines are taken in order, that all six steps are
+applied in turn and nothing else is left out, and that each count goes with the right step.
 
 **The folder.** It's proved that:
 - A cast is only recorded as finished if it's complete, and its archive and its own profile have
   been saved.
-- A `read` that succeeds keeps every intact part that it found, and every part that was there
-  before. A `discard` drops no parts but those that it was asked to.
-- `discard` only drops a cast that's recorded as finished if its archive was found to be lost, or
-  gives no profile by today's rules.
-- Once `status` has opened the folder, no archive that can't be read makes it give up.
+- A `read` that succeeds keeps every part that was there before, and every part that it gathered
+  from the mailbox. That none is dropped while the messages are gathered is only tested.
+- A `discard` drops no parts but those that it was asked to. It only drops a finished cast if its
+  archive was found to be lost, or gives no profile by today's rules.
+- Once `status` has opened the folder, it makes a report even if an archive can't be read. That the
+  report has every other cast is only tested.
 - An archive is only saved after pending.json has been found or saved.
-- The profile of every held cast is removed before pending.json is saved.
+- A cast's profile is removed before pending.json records the cast as held.
 - `profile` only reads, locks and syncs files.
 
 These proofs are about one run, and stop at the calls that read, save and remove files. Only tested:
-that saved JSON reads back the same; that the order of the mail and of the days makes no difference;
-that a discarded cast's profile is removed, and a deleted one is written again; which archives count
-as lost, and what `status` prints around them; that a folder which has lost pending.json is refused;
-and crashes, power cuts, a failing disk and two runs at once.
+- The folder ends the same with or without `--clean` or `top`, and whatever the order of the mail
+  and of the days.
+- Saved files read back the same.
+- A discarded cast's profile is removed, and a deleted one is written again.
+- Which archives count as lost, and that a folder which has lost pending.json is refused.
+- Crashes, power cuts, a failing disk and two runs at once.
 
 **Checked whenever it's read back:** that each saved part matches its checksum, and that an archive
 is a whole cast and doesn't have another cast's number. That doesn't notice an archive of the same
 number from another cruise, an edit that only renumbers parts or removes a held one, or a
-pending.json that has lost some of its casts.
+pending.json that has lost some of its casts, as an older copy has.
