@@ -1,10 +1,7 @@
 # Notes
 
 ## Open questions about the spec
-- **Should `--near-surface top` measure from a first row that's a reading in the air?** The ticket
-  asks for the first row that `profile` prints, but rule 8 forbids that row. We keep rule 8, and
-  measure from the shallowest sample in the water. Otherwise any cast that began recording on deck
-  would have its mixed layer end at its first wet sample. The two only differ without `--clean`.
+None.
 
 ## Rules that must always hold
 1. A cast is processed only when every part from 1 to n is there exactly once, with the right line

@@ -836,6 +836,20 @@ test "a cast that begins in the air is measured from its first sample in the wat
   })
 }
 
+test "top passes over the air, and a cast that's all air gets no depth" with scenarios {
+  messages = [
+    ship.part(1, 1, 1, "0.2,22,0.01 2,18,35 10,18,35 30,15,35"),
+    ship.part(2, 1, 1, "0.1,22,0.01 0.2,22,0.01"),
+  ]
+  with_tool(() => {
+    expect read(messages, "--near-surface top").stdout == """
+      cast 1: mixed-layer depth 29.741 m (+0.03 kg/m3 from 1.982 m); 4 samples, 0.198 to 29.741 m
+      cast 2: no mixed-layer depth (only readings in the air in the cast); 2 samples, 0.099 to 0.198 m
+
+      """
+  })
+}
+
 test "any other near-surface setting is refused before anything is read or saved" with scenarios {
   word = each("bottom", "Top", "TOP", "tops", "", "-20.001", "12000.001", "10.0001")
   with_tool(() => {
