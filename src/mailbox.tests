@@ -72,6 +72,15 @@ test "a part may be forwarded, or sent as a reply" {
   expect delivery.intact_parts == 1 and delivery.refusals.is_empty()
 }
 
+const quoted_printable_subject = "Fwd: {own_subject}\nContent-Transfer-Encoding: quoted-printable"
+
+test "a part that quotes its own subject may be sent as quoted-printable" {
+  subject = each("R/V Petrel, cast 7 part 1=\n of 2", "cast 7 part 1 of 2=20")
+  body = "Subject: {subject}\n\n{ship.chunk(own_sample).replace("=", "=3D")}"
+  delivery = delivery_of(ship.email(quoted_printable_subject, body))
+  expect delivery.intact_parts == 1 and delivery.refusals.is_empty()
+}
+
 type Indent = Int where 0 <= it <= 3
 
 // A mailer has to add a space to a line that begins with one, and may add it to any other.
