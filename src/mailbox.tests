@@ -35,6 +35,7 @@ table Other   | subject: Str {
   unclear     | "Cast 7b part 1 of 2"
   folded      | "R/V Petrel, cast\r\n 8 part 1 of 2"
   encoded     | "=?utf-8?Q?Cast_8_part_1_of_2?="
+  in_base64   | "=?utf-8?B?Q2FzdCA4IHBhcnQgMSBvZiAyIA==?="
 }
 
 // Expects every part to have the sample that was sent under its label.
@@ -79,6 +80,31 @@ test "a part that quotes its own subject may be sent as quoted-printable" {
   body = "Subject: {subject}\n\n{ship.chunk(own_sample).replace("=", "=3D")}"
   delivery = delivery_of(ship.email(quoted_printable_subject, body))
   expect delivery.intact_parts == 1 and delivery.refusals.is_empty()
+}
+
+// Quoted-printable may write any byte as a code, and break a line anywhere.
+type Spelling = literal | code | after_break
+
+fn quoted_printable(line: Str, spellings: [Spelling]) -> Text {
+  var encoded = ""
+  for at, byte in line.bytes {
+    spelling = spellings.get(at) else :literal
+    if spelling == :after_break { encoded.add("=\n") }
+    is_code = spelling == :code or byte == '=' or not (' ' <= byte <= '~')
+    encoded.add(if is_code { "={byte.hex(2).upper_ascii()}" } else { "{Char(byte)}" })
+  }
+
+  encoded
+}
+
+test "how quoted-printable spells a quoted subject makes no difference" (
+  spellings: [Spelling; 24],
+) {
+  subject = each(own_subject, Other.next_cast.subject, Other.other_total.subject)
+  chunk = ship.chunk(own_sample)
+  encoded = "Subject: {quoted_printable(subject, spellings)}\n\n{chunk.replace("=", "=3D")}"
+  expect delivery_of(ship.email(quoted_printable_subject, encoded))
+    == delivery_of(ship.email(own_subject, "Subject: {subject}\n\n{chunk}"))
 }
 
 type Indent = Int where 0 <= it <= 3
