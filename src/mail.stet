@@ -17,12 +17,17 @@ pub fn read(bytes: [u8]) -> Mail {
   (message, _) = mime.parse(bytes, mime.Limits {})
   subject = message.headers.get_text("subject") else ""
   words = words_of(subject)
-  texts = texts_in(message)
+  sections = searched_sections(message)
+  texts = sections.map(section => {
+    TextSection { text: section.text_lossy(), is_flowed: is_flowed(section) }
+  })
+
   chunks = texts.flat_map(section => section.chunks())
   if parse_label(words) is some(label) {
     // A checksum doesn't say whose chunk it is. A message that was cut short runs on into the next
     // one, which shows in its bytes, and one that quotes another shows that in its text.
-    for other in raw_subjects(bytes, message)
+    passed_over = emails_in(message) + sections.filter(is_sound_quoted_printable)
+    for other in raw_subjects(bytes, passed_over)
         + texts.flat_map(section => subjects_in(section.text)) {
       if label.is_contradicted_by(words_of(other)) { return :mixed(label, other) }
     }
@@ -44,20 +49,18 @@ fn TextSection.chunks(self) -> List<Chunk> {
   if @is_flowed { chunks.map(chunk => chunk.without_added_spaces()) } else { chunks }
 }
 
-// Decodes the sections that may have chunks.
-fn texts_in(message: mime.Part) -> List<TextSection> {
-  var texts = List<TextSection>(), seen_starts = Set<Int>()
+// The sections that may have chunks.
+fn searched_sections(message: mime.Part) -> List<mime.Part> {
+  var sections = List<mime.Part>(), seen_starts = Set<Int>()
   for section in message.body_parts("text/plain") + message.attachments() {
     // HTML only repeats the text in a mangled form, and an attached email has a subject of its own.
     if section.headers.content_type() == "text/html" or is_email(section) { continue }
 
     // Text that has a file name is in both lists.
-    if seen_starts.add(section.body_start) {
-      texts.push(TextSection { text: section.text_lossy(), is_flowed: is_flowed(section) })
-    }
+    if seen_starts.add(section.body_start) { sections.push(section) }
   }
 
-  texts
+  sections
 }
 
 fn is_flowed(section: mime.Part) -> Bool {
@@ -66,11 +69,19 @@ fn is_flowed(section: mime.Part) -> Bool {
 
 fn is_email(section: mime.Part) -> Bool { section.headers.content_type().starts_with("message/") }
 
-// The subjects anywhere in a message's bytes, except in the emails that are attached to it.
-fn raw_subjects(bytes: [u8], message: mime.Part) -> List<Text> {
+fn emails_in(message: mime.Part) -> List<mime.Part> { message.attachments().filter(is_email) }
+
+// Such text says just what it decodes to. In its bytes, the space in "cast=20" looks like a number.
+fn is_sound_quoted_printable(section: mime.Part) -> Bool {
+  if section.headers.transfer_encoding() != :quoted_printable { return false }
+  _ = section.decoded_body_strict() catch _ { return false }
+  true
+}
+
+// The subjects anywhere in a message's bytes, except in the bodies of some of its sections.
+fn raw_subjects(bytes: [u8], passed_over: [mime.Part]) -> List<Text> {
   var subjects = List<Text>(), start = 0
-  for section in message.attachments() {
-    if not is_email(section) { continue }
+  for section in passed_over.sorted_by(section => section.body_start) {
     subjects += subjects_in(bytes[start..section.body_start])
     start = section.end
   }
