@@ -117,6 +117,29 @@ test "a part isn't taken for one that its subject only refers to" with scenarios
   })
 }
 
+test "a subject that names two casts is refused, whatever marks it has" with scenarios {
+  namings = [
+    "[Petrel]Cast 8",
+    "Fwd:Cast 8",
+    `"Cast 8"`,
+    "CTD-cast 8",
+    "CTD/cast 8",
+    "CTD_cast_8.csv",
+    "Cast - 8",
+    "cast=8",
+    "Cast nr 8",
+    "Cast\u{a0}8",
+  ]
+  subjects = namings.map(naming => "{naming} part 2 of 2 (repeat of cast 7)")
+    + [`cast 7 "part 1 of 2" (part 2 of 2 follows)`]
+  strays = subjects.map(subject => ship.email(subject, ship.chunk("40,18,35 60,18,35 100,15,35")))
+  with_tool(() => {
+    result = read([ship.part(7, 1, 2, mixed_water)] + strays)
+    expect result.stdout == "cast 7: held: missing part 2 of 2\n"
+    expect result.stderr.ends_with(" 1 new part, 0 duplicates, 11 refused, 0 unrelated\n")
+  })
+}
+
 test "a message that was cut short doesn't take the next one's chunk" with scenarios {
   cut_short = lower()[..lower().size - each(2, 6)]  // Both end in the middle of a line.
   with_tool(() => {
