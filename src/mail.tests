@@ -95,6 +95,83 @@ test "a subject that names any other cast or part is refused" (own: Small, menti
   }
 }
 
+const marks = "!\"#$%&'()*+,-./:;<=>?@[\\]^_`\{|}~«»“”—№→\u{200b}".char_list()
+const spaces = " \t\u{a0}\u{2003}\u{202f}\u{3000}".char_list()
+
+type Mark { index: u8 }
+type Marks = List<Mark> where it.size <= 3
+type Space { index: u8 }
+
+fn Mark.text(self) -> Text { "{marks[Int(@index) % marks.size]}" }
+fn Space.text(self) -> Text { "{spaces[Int(@index) % spaces.size]}" }
+fn text_of(run: [Mark]) -> Text { run.map(mark => mark.text()).join("") }
+
+// What may stand between "cast" or "part" and its number.
+type Filler = mark(Mark) | space(Space) | no(Mark) | nr(Space) | number(Space, Mark)
+type Gap = List<Filler> where it.size <= 3
+
+fn Filler.text(self) -> Text {
+  match self {
+    :mark(mark) => mark.text()
+    :space(space) => space.text()
+    :no(mark) => "No{mark.text()}"
+    :nr(space) => "nr{space.text()}"
+    :number(space, mark) => "{space.text()}NUMBER{mark.text()}"
+  }
+}
+
+// Expects a remark to get the message refused or not, in its subject or in one that it quotes.
+fn expect_remark(remark: Str, is_refused: Bool) {
+  subject = each("{remark} (Cast 42 part 2 of 5)", "Cast 42 part 2 of 5 {remark}")
+  expect read("Subject: {subject}\n\n{chunk_text}")
+    == if is_refused { :unlabeled(subject) } else { :part(label, [chunk]) }
+  expect read("{subject_line}\nSubject: {remark}\n\n{chunk_text}")
+    == if is_refused { :mixed(label, remark) } else { :part(label, [chunk]) }
+}
+
+// Each begins with "cast" or "part", and N stands for what comes before the number.
+table Name    | pattern: Str  | is_other: Bool {
+  own_cast    | "CastN42"     | false
+  next_cast   | "CastN43"     | true
+  letter_cast | "castN42b"    | true
+  own_part    | "partN2"      | false
+  next_part   | "PARTN3"      | true
+  own_total   | "partN2 of 5" | false
+  other_total | "partN2 of 6" | true
+}
+
+test "another cast or part is noticed among any marks and spaces, and no other is" (
+  lead: Mark,
+  gap: Gap,
+  trail: Marks,
+) {
+  name = each(Name.all)
+  words = name.pattern.replace("N", gap.map(filler => filler.text()).join(""))
+  expect_remark("{each("", "CTD")}{lead.text()}{words}{text_of(trail)}", name.is_other)
+}
+
+test "cast and part name nothing just after a letter or a digit, or at a longer word's start" (
+  gap: Gap,
+) {
+  word = each("forecast", "2cast", "écast", "depart", "castle", "partial", "castnote")
+  expect_remark("{word}{each(" ", "_")}{gap.map(filler => filler.text()).join("")}8", false)
+}
+
+test "after marks too, a number word counts, and so does a word with a digit" {
+  expect_remark(each("cast-eight", `cast "eight"`, "cast=L2", "Part-III of 5", "cast - 42.1"), true)
+}
+
+test "a file's name or a remark that names no other number is passed over" {
+  remark = each(
+    "cast_42_part_2.csv",
+    "cast_part2.csv",
+    "cast_data_2027.csv",
+    "part_2 of the upcast",
+    "cast north 8",
+  )
+  expect_remark(remark, false)
+}
+
 test "other mail is unrelated, unless it has a chunk" {
   expect read("Subject: Forecast 42 part 2 of 5\n\nGales\n") == :unrelated
   expect read("") == :unrelated
