@@ -41,7 +41,10 @@ None.
   next. An attached email's subject doesn't count.
 - A subject that names two casts or two parts is refused, even if one is written as `cast 7b`,
   `cast#8` or `part 3/3`. After `cast` or `part`, the words one to ten count, and so does any word
-  with a digit, even a date. Cast 042 is cast 42.
+  with a digit, even a date, unless that word itself begins with `cast` or `part`. Cast 042 is
+  cast 42.
+- A mark is any character but a letter, a digit or a space, in any script. A zero-width space is a
+  mark, so `cast 71` with one between its digits is never taken for cast 7.
 - A whole cast is still held if it has no samples, or a line that isn't a measurement: -20 to
   12000 dbar, -5 to 45 °C and a salinity of 0 to 50. Sea-Bird's bad-value flag, -9.990e-29, holds it
   too, in any column or spelling. A real zero doesn't. A corrected part conflicts with the bad one,

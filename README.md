@@ -51,6 +51,11 @@ Each sample is pressure (dbar), temperature (°C, ITS-90) and practical salinity
 number of sample lines, and their CRC-32 (as in zlib) in hexadecimal, with each line ending in LF.
 The chunk ends at a blank line or one that begins with `--`. The text may be `format=flowed`.
 
+A message is refused if its subject, or one that it quotes, names another cast or part. `cast` and
+`part` count wherever no letter or digit comes just before them, so `forecast 8` names nothing. Any
+spaces and marks before the other number are passed over, as are the words `no`, `nr` and `number`,
+so `cast=8`, `Cast nr 8` and `CTD_cast_8.csv` all name cast 8. Any kind of space counts as a space.
+
 ## The mixed-layer depth
 It's the depth of the first sample below the near-surface one whose potential density (EOS-80) is
 higher by at least `--threshold`, 0.03 kg/m3 by default. The near-surface sample is the deepest one
@@ -113,7 +118,11 @@ Cleaning's rules are simple, and they miss:
 - **A soak with no rise after it.** Its samples are kept, so set `--near-surface` to a pressure
   below it, and not to `top`.
 
-Three faults are caught only by simple rules:
+These faults are caught only by simple rules:
+- **Another cast or part that's named in some other way** isn't noticed, so its chunk is believed.
+  That goes for `casts 7 and 8`, `8th cast`, `CTDcast 8`, `cast VIII`, `station 8` and other
+  languages, and for a name in the message's text or a file's name. With no space before it, a
+  number ends at the next mark, so `cast_7-8` only names cast 7.
 - **A part that's sent under a wrong number** holds its cast if two parts then have identical sample
   lines, or conflict. The checksum doesn't cover the subject, so any other chunk in a part's place
   is believed, even one that only differs from another part in its spacing.
