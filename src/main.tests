@@ -140,6 +140,34 @@ test "a subject that names two casts is refused, whatever marks it has" with sce
   })
 }
 
+test "a clear subject is accepted if a tag or a mark touches it" with scenarios {
+  subjects = [
+    "[EXTERNAL]Cast 1 part 1 of 1",
+    "Fwd:cast 2 part 1 of 1",
+    `Fwd: "cast 3 part 1 of 1"`,
+    "cast 4(part 1 of 1)",
+    "cast 5,part 1 of 1",
+    "CTD-cast\u{a0}6 part 1 of 1!",
+  ]
+    + ["7b", "7.1", "7-b", "7,8", "7(b)", "-7"].map(name => "[EXTERNAL]cast {name} part 1 of 1")
+    + ["cast 7 part 1 of 1,000"]
+  messages = List.filled_by(subjects.size, i => {
+    ship.email(subjects[i], ship.chunk("2,18,35 10,18,35 {min(21 + i, 27)},17,35"))
+  })
+
+  var expected = ""
+  for at, depth in ["20.819", "21.810", "22.802", "23.793", "24.784", "25.776"] {
+    expected.add("cast {at + 1}: mixed-layer depth {depth} m (+0.03 kg/m3 from 9.914 m); ")
+    expected.add("3 samples, 1.982 to {depth} m\n")
+  }
+
+  with_tool(() => {
+    result = read(messages)
+    expect result.stdout == expected
+    expect result.stderr.ends_with(" 6 new parts, 0 duplicates, 7 refused, 0 unrelated\n")
+  })
+}
+
 test "a message that was cut short doesn't take the next one's chunk" with scenarios {
   cut_short = lower()[..lower().size - each(2, 6)]  // Both end in the middle of a line.
   with_tool(() => {
