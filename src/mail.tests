@@ -172,6 +172,40 @@ test "a file's name or a remark that names no other number is passed over" {
   expect_remark(remark, false)
 }
 
+test "any marks may come before cast or part, and after the cast's number or the total" (
+  lead: Marks,
+  between: Marks,
+  trail: Marks,
+  space: Space,
+) {
+  (first, second) = each(("Cast 42", "part 2 of 5"), ("Part 2 of 5", "cast 42"))
+  tag = if lead.is_empty() { "" } else { "{each("", "Fwd")}{text_of(lead)}" }
+  joint = if between.is_empty() { " " } else { text_of(between) + each("", " ") }
+  subject = "{tag}{first}{joint}{second}{text_of(trail)}{each("", " again")}"
+  expect read("Subject: {subject.replace(" ", space.text())}\n\n{chunk_text}")
+    == :part(label, [chunk])
+}
+
+test "marks that join a number to anything else leave it unclear" (run: Marks) {
+  suffix = text_of(run) + each("b", "1", "é", "½", "partial", "castle")
+  subject = each("Cast 42{suffix} part 2 of 5", "Cast 42 part 2 of 5{suffix} again")
+  if suffix != "1" {
+    expect read("Subject: {subject}\n\n{chunk_text}") == :unlabeled(subject)
+  }
+}
+
+test "what's passed over in another name doesn't make a clear label" {
+  subject = each(
+    "Cast - 42 part 2 of 5",
+    "Cast=42 part 2 of 5",
+    "Cast nr 42 part 2 of 5",
+    "Cast 42 part -2 of 5",
+    "Cast 42 part 2! of 5",
+    "Cast 42 part 2 of -5",
+  )
+  expect read("Subject: {subject}\n\n{chunk_text}") == :unlabeled(subject)
+}
+
 test "other mail is unrelated, unless it has a chunk" {
   expect read("Subject: Forecast 42 part 2 of 5\n\nGales\n") == :unrelated
   expect read("") == :unrelated
