@@ -40,7 +40,10 @@ its report couldn't be written.
 
 ## What the ship sends
 The subject has `cast 41` and `part 1 of 2`, in upper or lower case, among any other words that
-don't name another cast or part. The chunk is in the plain text or in an attachment:
+don't name another cast or part. Marks may come just before `cast` or `part`, as in
+`[EXTERNAL]Cast 41`. They may follow the cast's number or the total, if a space, the subject's end,
+`cast` or `part` comes next. So `cast 7b`, `cast 7.1`, `cast 7,8`, `cast 7(b)` and `cast -7` are
+refused. The chunk is in the plain text or in an attachment:
 
     # lines=3 crc32=5b227f5b
     2,18.42,35.61

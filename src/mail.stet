@@ -160,7 +160,10 @@ fn without_fillers(word: Str) -> Str {
 fn parse_label(words: [Text]) -> Label? {
   var cast: CastNumber? = none, place: Place? = none
   for at in 0..words.size {
-    if words[at..] is ["cast", word, ..] { cast = cast else parse_number(word) }
+    if words[at..] is ["cast", word, ..] {
+      cast = cast else parse_number(without_trailing_marks(word))
+    }
+
     if words[at..] is ["part", k, "of", n, ..] { place = place else parse_place(k, n) }
   }
 
@@ -170,7 +173,7 @@ fn parse_label(words: [Text]) -> Label? {
 }
 
 fn parse_place(k: Str, n: Str) -> Place? {
-  (number, total) = (try parse_number(k), try parse_number(n))
+  (number, total) = (try parse_number(k), try parse_number(without_trailing_marks(n)))
   if not (1 <= number <= total) { return none }
   Place { number, total }
 }
