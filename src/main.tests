@@ -213,6 +213,35 @@ test "a part that's sent again under another number holds the cast" with scenari
   })
 }
 
+test "a quoted subject that was wrapped is read to its end" with scenarios {
+  quoted = "-----Original Message-----\nSubject: R/V Petrel, cruise PE2027-01, Azores section, second leg, CTD"
+  subject = "cast 7 part 2 of 2"
+  flowed = "{subject}\nContent-Type: text/plain; format=flowed"
+  chunk = ship.chunk("40,18,35 60,18,35 100,15,35")
+  with_tool(() => {
+    strays = read([
+      ship.part(7, 1, 2, mixed_water),
+      ship.email(subject, "{quoted}\ncast 8 part 2 of 2\n\n{chunk}"),
+      ship.email(flowed, "{quoted} \ncast 8 part 2 of 2\n\n{chunk}"),
+      ship.email(subject, "{quoted}\nand oxygen, cast\n8 part 2 of 2\n{chunk}"),
+    ])
+    expect strays.stdout == "cast 7: held: missing part 2 of 2\n"
+    expect strays.stderr.ends_with(" 1 new part, 0 duplicates, 3 refused, 0 unrelated\n")
+
+    boundary = "----=_Part_123_456"
+    own = ship.email(
+      "Fwd: {subject}, and forecast 8\nContent-Type: multipart/mixed;\n boundary=\"{boundary}\"",
+      "--{boundary}\n\n{quoted} cast\n7 part 2\nof 2\nReply-To: cast-8@example.org\n\n"
+        + "{ship.chunk("30,17,35 50,15,35")}\n--{boundary}--\n",
+    )
+    expect read([own]) == CommandResult {
+      stdout: "cast 7: mixed-layer depth 29.741 m (+0.03 kg/m3 from 9.914 m); "
+        + "5 samples, 1.982 to 49.567 m\n",
+      stderr: "1 message: 1 new part, 0 duplicates, 0 refused, 0 unrelated\n",
+    }
+  })
+}
+
 test "a reading that's flagged as bad holds the cast, and a real zero doesn't" with scenarios {
   with_tool(() => {
     flagged_salinity = ship.chunk_of("30,18,35\n40,15, -9.99E-29\n")
