@@ -73,6 +73,72 @@ test "a part may be forwarded, or sent as a reply" {
   expect delivery.intact_parts == 1 and delivery.refusals.is_empty()
 }
 
+// What a mail program puts between two words of a subject that it quotes.
+table Break | text: Str {
+  space     | " "
+  wrapped   | "\n"
+  with_cr   | "\r\n"
+  flowed    | " \n"
+  folded    | "\n\t"
+}
+
+fn wrapped(subject: Str, breaks: [Break]) -> Text {
+  var text = "Subject:"
+  for at, word in subject.words().list() { text.add("{breaks[at].text}{word}") }
+  text
+}
+
+fn is_accepted(body: Str, form: Form) -> Bool {
+  is_flowed = form != :attachment and each(false, true)
+  content_type = if is_flowed { "\nContent-Type: text/plain; format=flowed" } else { "" }
+  delivery = delivery_of(message("{own_subject}{content_type}", body, form))
+  expect delivery.intact_parts + delivery.refusals.size == 1
+  delivery.intact_parts == 1
+}
+
+test "however a quoted subject is wrapped, only the message's own is accepted" (
+  breaks: [Break; 11],
+  form: Form,
+) {
+  label = each(own_subject, Other.next_part.subject, Other.next_cast.subject, "Cast 7 part 1 of 3")
+  quoted = wrapped("R/V Petrel, at 06:00 UTC {label}", breaks)
+  expect is_accepted("{quoted}\n{each("", "\n")}{ship.chunk(own_sample)}", form)
+    == (label == own_subject)
+}
+
+// A line below a quoted subject.
+table Below  | line: Str            | ends_subject: Bool {
+  empty      | ""                   | true
+  blank      | " \t\r"              | true
+  date       | "Date: Thursday"     | true
+  reply_to   | "Reply-To:ship"      | true
+  foreign    | "Envoyé: jeudi"      | true
+  chunk      | "# lines=0 crc32=0"  | true
+  words      | "and oxygen"         | false
+  two_words  | "second leg: oxygen" | false
+  indented   | " Date: Thursday"    | false
+  time       | "06:00 UTC"          | false
+  no_word    | ": oxygen"           | false
+  dashes     | "--"                 | false
+  other_hash | "# oxygen"           | false
+}
+
+test "a quoted subject ends at a blank line, a chunk or the next field, and only there" {
+  below = each(Below.all)
+  body = "Subject: R/V Petrel\n{below.line}\n{each("", " ")}cast 8\n"
+  bytes = message(own_subject, body, each(Form.all)).cut('\n').1 else panic("it has a From line")
+  expect (mail.read(bytes) is :part(_, _)) == below.ends_subject
+}
+
+test "a quoted subject doesn't run on into the message's structure" {
+  boundary = "----=_Part_123_456"
+  last = each("\nSubject: {own_subject}", "Content-Type: text/html\n\nSubject: Hi\n<img src=part3>")
+  sections = ["\n{ship.chunk(own_sample)}", last].map(section => "--{boundary}\n{section}\n")
+  subject = "{own_subject}\nContent-Type: multipart/mixed; boundary=\"{boundary}\""
+  delivery = delivery_of(ship.email(subject, "{sections.join("")}--{boundary}--\n"))
+  expect delivery.intact_parts == 1 and delivery.refusals.is_empty()
+}
+
 const quoted_printable_subject = "Fwd: {own_subject}\nContent-Transfer-Encoding: quoted-printable"
 
 test "a part that quotes its own subject may be sent as quoted-printable" {
