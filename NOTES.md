@@ -39,6 +39,8 @@ None.
 - A message is refused whole, like a damaged copy, if another `Subject:` line in it names another
   cast or part. That happens when it quotes such a message, or was cut short and runs on into the
   next. An attached email's subject doesn't count.
+- The word before a colon that ends a quoted subject begins with a letter, and has only letters,
+  digits, `-` and `_`. So the subject runs on through a line that begins with a time, such as 06:00.
 - A subject that names two casts or two parts is refused, even if one is written as `cast 7b`,
   `cast#8` or `part 3/3`. After `cast` or `part`, the words one to ten count, and so does any word
   with a digit, even a date, unless that word itself begins with `cast` or `part`. Cast 042 is

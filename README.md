@@ -59,6 +59,9 @@ A message is refused if its subject, or one that it quotes, names another cast o
 spaces and marks before the other number are passed over, as are the words `no`, `nr` and `number`,
 so `cast=8`, `Cast nr 8` and `CTD_cast_8.csv` all name cast 8. Any kind of space counts as a space.
 
+A quoted subject begins at a line that begins with `Subject:`. It runs on until a blank line, a
+chunk's header, or an unindented line that begins with one word and a colon, such as `Date:`.
+
 ## The mixed-layer depth
 It's the depth of the first sample below the near-surface one whose potential density (EOS-80) is
 higher by at least `--threshold`, 0.03 kg/m3 by default. The near-surface sample is the deepest one
@@ -126,6 +129,10 @@ These faults are caught only by simple rules:
   That goes for `casts 7 and 8`, `8th cast`, `CTDcast 8`, `cast VIII`, `station 8` and other
   languages, and for a name in the message's text or a file's name. With no space before it, a
   number ends at the next mark, so `cast_7-8` only names cast 7.
+- **Another cast's message that's quoted in some other way** isn't noticed either: under
+  `> Subject:`, `Betreff:` or an indented `Subject:`, or with no subject. Nor is a name that's
+  wrapped inside a word, or in HTML, or that comes after the subject is taken to end, as on a line
+  that begins `Fwd:cast 8`.
 - **A part that's sent under a wrong number** holds its cast if two parts then have identical sample
   lines, or conflict. The checksum doesn't cover the subject, so any other chunk in a part's place
   is believed, even one that only differs from another part in its spacing.

@@ -29,7 +29,7 @@ pub fn read(bytes: [u8]) -> Mail {
     // one, which shows in its bytes, and one that quotes another shows that in its text.
     passed_over = emails_in(message) + sections.filter(is_sound_quoted_printable)
     for other in raw_subjects(bytes, passed_over)
-        + texts.flat_map(section => subjects_in(section.text)) {
+        + texts.flat_map(section => subjects_in(section.text, continues_quote)) {
       if label.is_contradicted_by(words_of(other)) { return :mixed(label, other) }
     }
 
@@ -83,28 +83,48 @@ fn is_sound_quoted_printable(section: mime.Part) -> Bool {
 fn raw_subjects(bytes: [u8], passed_over: [mime.Part]) -> List<Text> {
   var subjects = List<Text>(), start = 0
   for section in passed_over.sorted_by(section => section.body_start) {
-    subjects += subjects_in(bytes[start..section.body_start])
+    subjects += subjects_in(bytes[start..section.body_start], continues_field)
     start = section.end
   }
 
-  subjects + subjects_in(bytes[start..])
+  subjects + subjects_in(bytes[start..], continues_field)
 }
 
-// Reads each line that begins with "Subject:", along with the indented lines that continue it.
-fn subjects_in(bytes: [u8]) -> List<Text> {
+// Reads each line that begins with "Subject:", along with the lines that continue it.
+fn subjects_in(bytes: [u8], continues: fn(Str) -> Bool) -> List<Text> {
   var values = List<List<u8>>(), is_in_subject = false
   for line in bytes.split('\n') {
     if line.cut(':') is (name, some(value)) and name.equals_no_case_ascii("subject") {
       values.push(copy value.trim_end())
       is_in_subject = true
-    } else if is_in_subject and line.first() is some(' ' | '\t') {
-      values[values.size - 1].extend(line.trim_end())
+    } else if is_in_subject and continues(line.utf8_lossy()) {
+      edit value = values[values.size - 1]
+      if not is_indented(line) { value.push(' ') }
+      value.extend(line.trim_end())
     } else {
       is_in_subject = false
     }
   }
 
   values.map(value => mime.decode_header_text(value.trim()))
+}
+
+fn is_indented(line: [u8]) -> Bool { line.first() is some(' ' | '\t') }
+
+// In raw bytes, a line with no indent may be a boundary such as "--=_Part_123", or HTML.
+fn continues_field(line: Str) -> Bool { is_indented(line) and not line.is_blank() }
+
+// A mail program wraps a subject that it quotes like any other text, with no indent.
+fn continues_quote(line: Str) -> Bool {
+  not (line.is_blank() or parts.is_header_line(line) or begins_field(line))
+}
+
+// Whether the line begins with one word and a colon. A time such as 06:00 isn't a word.
+fn begins_field(line: Str) -> Bool {
+  (letters, rest) = unicode.split_prefix_where(line, unicode.is_letter)
+  (_, after_word) =
+    unicode.split_prefix_where(rest, c => unicode.is_letter(c) or c is '0'..='9' | '-' | '_')
+  not letters.is_empty() and after_word.starts_with(":")
 }
 
 const punctuation = ascii_set(",.:;#()[]")

@@ -44,6 +44,8 @@ pub fn Part.checked(place: Place, header: Header, take text: Text) -> Part {
 
 const header_start = "# lines="
 
+pub fn is_header_line(line: Str) -> Bool { line.starts_with(header_start) }
+
 // A header line and the lines below it, not yet checked.
 pub data Chunk { header_line: Text, text: Text = "" }
 
@@ -52,7 +54,7 @@ pub data Chunk { header_line: Text, text: Text = "" }
 pub fn find_chunks(text: Str) -> List<Chunk> {
   var chunks = List<Chunk>(), is_in_chunk = false
   for line in text.lines() {
-    if line.starts_with(header_start) {
+    if is_header_line(line) {
       chunks.push(Chunk { header_line: line })
       is_in_chunk = true
     } else if line.is_blank() or line.starts_with("--") {
