@@ -262,6 +262,34 @@ test "a reading that's flagged as bad holds the cast, and a real zero doesn't" w
   })
 }
 
+test "the flag is still known once it has been through a 32-bit float" with scenarios {
+  lines = [
+    "30,-9.99000024e-29,35",
+    "30,18,-9.9900002E-29",
+    "-9.991e-29,18,35",
+    "30,-9.989e-29,35",
+    "30,-9.98e-29,35",
+  ]
+  messages =
+    List.filled_by(lines.size, i => ship.part(i + 1, 1, 1, "2,18,35 10,18,35 {lines[i]} 40,15,35"))
+  rise = "m (+0.03 kg/m3 from 9.914 m)"
+  with_tool(() => {
+    expect read(messages).stdout == """
+      cast 1: held: part 1, sample 3: the temperature is flagged as bad
+      cast 2: held: part 1, sample 3: the salinity is flagged as bad
+      cast 3: held: part 1, sample 3: the pressure is flagged as bad
+      cast 4: held: part 1, sample 3: the temperature is flagged as bad
+      cast 5: mixed-layer depth 29.741 {rise}; 4 samples, 1.982 to 39.654 m
+
+      """
+
+    cleaned = "mixed-layer depth between 9.914 and 39.654 {rise}; 3 samples, 1.982 to 39.654 m"
+    expect run_command("status cruise --clean").stdout
+      == [1, 2, 3, 4].map(cast => "cast {cast}: {cleaned}; left out 1 bad\n").join("")
+        + "cast 5: {cleaned}; left out 1 spike\n"
+  })
+}
+
 test "a reading in the air stays in the profile, but isn't the near-surface one" with scenarios {
   with_tool(() => {
     deeper = "15,18,35 30,18,35 60,14,35"
@@ -358,9 +386,10 @@ test "a late conflict holds a finished cast again" with scenarios {
 }
 
 // Cast 7, as a release that didn't look for these faults finished it.
-table OldCast | second_part: Str   | reason: Str {
-  repeated    | "2,18,35"          | "part 2 has the same samples as part 1"
-  flagged     | "30,-9.990e-29,35" | "part 2, sample 1: the temperature is flagged as bad"
+table OldCast | second_part: Str        | reason: Str {
+  repeated    | "2,18,35"               | "part 2 has the same samples as part 1"
+  flagged     | "30,-9.990e-29,35"      | "part 2, sample 1: the temperature is flagged as bad"
+  near_flag   | "30,-9.99000024e-29,35" | "part 2, sample 1: the temperature is flagged as bad"
 }
 
 fn OldCast.save(self) {
