@@ -13,11 +13,22 @@ pub table SampleError | message: Str {
   flagged_salinity    | "the salinity is flagged as bad"
 }
 
+spec fn reads_as_flag(column: Str) -> Bool {
+  column.trim().to_float() is some(number) and -9.991e-29 <= number <= -9.989e-29
+}
+
 // Reads a line such as "10.5,18.2031,35.1200".
 pub fn Sample.parse(line: Str) -> Sample {
-  // Sea-Bird's flag for a bad value is never taken for a measurement.
+  // Sea-Bird's flag for a bad value is never taken for a measurement, and nothing else is taken for
+  // the flag.
   claim if succeeds {
-    every column in line.split(',').list() { column.trim().to_float() != -9.990e-29 }
+    every column in line.split(',').list() { not reads_as_flag(column) }
+  }
+
+  claim if fails SampleError.flagged_pressure
+      or fails SampleError.flagged_temperature
+      or fails SampleError.flagged_salinity {
+    any column in line.split(',').list() { reads_as_flag(column) }
   }
 
   [pressure, temperature, salinity] = line.split(',').list() else fail SampleError.not_three_values

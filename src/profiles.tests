@@ -51,6 +51,18 @@ test "any other tiny number is a measurement of 0" (shift: Shift, zeros: Zeros) 
     == Sample.parse(line_with(column, "0"))
 }
 
+type Offset = Int where -200_000 <= it <= 200_000
+
+test "the flag is any number from -9.991e-29 to -9.989e-29, and no other" (drawn: Offset) {
+  offset = each(drawn, -100_001, -100_000, 100_000, 100_001)
+  line = line_with(each(Column.all), "-{999_000_000 + offset}e-37")
+  if offset.abs() <= 100_000 {
+    expect Sample.parse(line) fails :flagged_pressure | :flagged_temperature | :flagged_salinity
+  } else {
+    expect Sample.parse(line) succeeds
+  }
+}
+
 test "a sample reads back exactly as it was written" (sample: Sample) {
   expect Sample.parse("{sample.pressure},{sample.temperature},{sample.salinity}") == sample
 }
