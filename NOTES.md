@@ -48,10 +48,10 @@ None.
 - A mark is any character but a letter, a digit or a space, in any script. A zero-width space is a
   mark, so `cast 71` with one between its digits is never taken for cast 7.
 - A whole cast is still held if it has no samples, or a line that isn't a measurement: -20 to
-  12000 dbar, -5 to 45 °C and a salinity of 0 to 50. Sea-Bird's bad-value flag, -9.990e-29, holds it
-  too, in any column or spelling. A real zero doesn't. A corrected part conflicts with the bad one,
-  so discard that first. With `--clean`, such a line is left out if it has three columns, even empty
-  ones, but the cast stays held in the folder.
+  12000 dbar, -5 to 45 °C and a salinity of 0 to 50. Sea-Bird's bad-value flag holds it too, in any
+  column or spelling. That's any number from -9.991e-29 to -9.989e-29, both included, and not a real
+  zero. A corrected part conflicts with the bad one, so discard that first. With `--clean`, such a
+  line is left out if it has three columns, even empty ones, but the cast stays held in the folder.
 - A cast that an earlier release finished from a repeated chunk or a flagged reading is reported as
   held, and can be discarded at once. It loses its profile at the next `read` that mentions it.
   Until then, `status` lists it and other `read`s don't.

@@ -164,8 +164,9 @@ proved that:
 - A cast only gets a profile if it's complete, even with `--clean`. That means that each part from 1
   to n is there in exactly one version, and they all agree on n.
 - No cast gets a profile if two of its parts have identical lines, unless they're empty.
-- Without `--clean`, no cast gets a profile if any number in it reads as exactly -9.990e-29, the
-  bad-value flag. The flag's spellings are only tested.
+- Without `--clean`, no cast gets a profile if any number in it reads as -9.991e-29 to -9.989e-29,
+  the bad-value flag. With `--clean`, no such line is kept. A line is only called flagged if it has
+  such a number. The flag's spellings are only tested.
 - Without `--clean`, a complete cast is only held for two parts with the same lines, for a line that
   isn't a sample, or for having no lines.
 - The lists of missing parts, conflicting parts and totals are exactly right, in order and with none

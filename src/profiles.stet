@@ -51,13 +51,14 @@ fn parse_salinity(text: Str) -> Salinity? {
   Salinity.of(try parse_rounded<Reading>(text, :flagged_salinity))
 }
 
-const bad_value_flag = -9.990e-29
+// The flag is -9.990e-29, but a 32-bit float can only hold a number near that.
+fn is_bad_value_flag(number: F64) -> Bool { -9.991e-29 <= number <= -9.989e-29 }
 
 // Software often prints more places than an instrument can measure, so those are rounded off. That
 // would turn the flag into 0, so it's looked for first.
 fn parse_rounded<D: Decimal>(text: Str, if_flagged: SampleError) -> D? {
   number = try text.trim().to_float()
-  if number == bad_value_flag { fail if_flagged }
+  if is_bad_value_flag(number) { fail if_flagged }
   D.from_float(number, :half_even)
 }
 
