@@ -1,4 +1,5 @@
 // These tests run the real main on a simulated machine.
+import codec
 import crc
 import json
 import server/scenarios {
@@ -239,6 +240,41 @@ test "a quoted subject that was wrapped is read to its end" with scenarios {
         + "5 samples, 1.982 to 49.567 m\n",
       stderr: "1 message: 1 new part, 0 duplicates, 0 refused, 0 unrelated\n",
     }
+  })
+}
+
+fn with_file(subject: Str, text: Str, name: Str, contents: Str, is_base64: Bool) -> Text {
+  body = if is_base64 {
+    "Content-Transfer-Encoding: base64\n\n{codec.base64(contents)}\n"
+  } else {
+    "\n{contents}"
+  }
+
+  ship.email(
+    "{subject}\nContent-Type: multipart/mixed; boundary=edge",
+    "--edge\n\n{text}\n--edge\nContent-Type: application/octet-stream\n"
+      + "Content-Disposition: attachment; filename={name}\n{body}\n--edge--\n",
+  )
+}
+
+test "an email that's attached as an ordinary file isn't searched" with scenarios {
+  deep_water = "40,18,35 60,18,35 100,15,35"
+  part_1 = "From: ship@example.org\nSubject: cast 7 part 1 of 2\n\n{ship.chunk(mixed_water)}"
+  unnamed = "From: ship@example.org\nSubject: data\n\n{ship.chunk("{mixed_water} {deep_water}")}"
+  own = ship.chunk("{mixed_water} 30,17,35 50,15,35")
+  with_tool(() => {
+    result = read([
+      with_file("cast 7 part 2 of 2", ship.chunk(deep_water), "part1.eml", part_1, false),
+      with_file("cast 8 part 1 of 1", "See the file.\n", "DATA.EML", unnamed, true),
+      with_file("cast 9 part 1 of 1", "See the file.\n", "chunk.dat", own, true),
+    ])
+    expect result.stdout == """
+      cast 7: held: missing part 1 of 2
+      cast 8: held: missing part 1 of 1
+      cast 9: mixed-layer depth 29.741 m (+0.03 kg/m3 from 9.914 m); 5 samples, 1.982 to 49.567 m
+
+      """
+    expect result.stderr.ends_with(" 2 new parts, 0 duplicates, 1 refused, 0 unrelated\n")
   })
 }
 
