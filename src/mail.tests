@@ -233,6 +233,72 @@ test "the HTML version and attached emails are passed over" {
   expect read(multipart("mixed", [attached])) == :part(label, [])
 }
 
+// Ways to give an attachment a name, with @ for its extension. Each follows the content type.
+table FileName | fields: Str {
+  disposition  | "\nContent-Disposition: attachment; filename=a@"
+  shown_inline | "\nContent-Disposition: inline; FILENAME=\"C:/Re: a@\""
+  of_type      | "; name=\"a@\""
+  in_sections  | "\nContent-Disposition: attachment; filename*0=a; filename*1=@"
+  encoded      | "\nContent-Disposition: attachment; filename=\"=?utf-8?Q?=C3=A9@?=\""
+  odd_charset  | "\nContent-Disposition: attachment; filename*=x-unknown''a@"
+  with_control | "\nContent-Disposition: attachment; filename*=utf-8''a%01@"
+}
+
+type Transfer = plain | quoted_printable | base64
+
+fn Transfer.encode(self, text: Str) -> Text {
+  match self {
+    :plain => "\n{text}"
+    :quoted_printable => "Content-Transfer-Encoding: quoted-printable\n\n{text.replace("=", "=3D")}"
+    :base64 => "Content-Transfer-Encoding: base64\n\n{codec.base64(text)}\n"
+  }
+}
+
+fn file(content_type: Str, name: FileName, extension: Str, body: Str) -> Text {
+  "Content-Type: {content_type}{name.fields.replace("@", extension)}\n{body}"
+}
+
+const other_chunk = "# lines=1 crc32=0\n50,15,35\n"
+
+// What a file may hold. The last two have sections of their own, to a reader of MIME.
+table Attached | text: Str {
+  other_part   | "Subject: Cast 7 part 1 of 1\n\n{other_chunk}"
+  unnamed      | "Subject: data\n\n{other_chunk}"
+  multipart    | "--inner\nSubject: cast 7\n\n{other_chunk}\n--inner--\n"
+  uuencoded    | "Subject: data\n\nbegin 644 a.csv\n*(R!L:6YE<STP\"@``\n`\nend\n{other_chunk}"
+}
+
+test "a file named .eml makes no difference, whatever it is and holds" (
+  name: FileName,
+  transfer: Transfer,
+  attached: Attached,
+) {
+  content_type = each(
+    "application/octet-stream",
+    "text/plain",
+    "text/html",
+    "message/rfc822",
+    "multipart/mixed; boundary=inner",
+  )
+  email = file(content_type, name, each(".eml", ".EML", ".eMl"), transfer.encode(attached.text))
+  own = "\n{chunk_text}"
+  expect read(multipart("mixed", each([own, email], [email, own]))) == :part(label, [chunk])
+  expect read(subject_line + email) == :part(label, [])
+}
+
+test "a uuencoded file in the text is an email if it's named .eml" {
+  (name, count) = each(("a.eml", 1), ("a.csv", 2))
+  mail = read("{subject_line}\n{chunk_text}\nbegin 644 {name}\n*(R!L:6YE<STP\"@``\n`\nend\n")
+  expect mail is :part(_, chunks) and chunks.size == count
+}
+
+test "a file with any other name is searched" (name: FileName, transfer: Transfer) {
+  extension = each(".csv", ".eml.csv", ".emlx", "eml", ".html")
+  content_type = each("application/octet-stream", "text/plain")
+  searched = file(content_type, name, extension, transfer.encode(chunk_text))
+  expect read(multipart("mixed", ["\nHello", searched])) == :part(label, [chunk])
+}
+
 test "damaged mail doesn't stop the reader" (position: u16, byte: u8?) {
   var bytes = multipart("mixed", ["\nHello", attachment("text/csv", chunk_text)]).into_bytes()
   at = Int(position) % bytes.size
