@@ -33,7 +33,8 @@ None.
 - A whole cast is held if two parts that aren't empty have identical sample lines. The report names
   the first part that repeats an earlier one, and gives this reason before a bad line's.
 - Each chunk in a message counts as a copy of the part that its subject names. HTML and attached
-  emails aren't searched.
+  emails aren't searched. If an attachment's two headers give different names, it's an email if
+  either ends in `.eml`.
 - In `format=flowed` text, a chunk that fails its checksum has one space taken off each sample line
   that begins with one, and is checked again. Lines are never joined.
 - A message is refused whole, like a damaged copy, if another `Subject:` line in it names another

@@ -108,7 +108,8 @@ without exactly three columns, or if no sample is kept. `read --clean` reports t
 mailbox mentions, and those of the folder's held casts that are held even with cleaning.
 
 ## Limits
-- Attached emails aren't read, so a part that's forwarded as an attachment counts as missing.
+- Attached emails aren't read, so a part that's forwarded as an attachment counts as missing. That's
+  any attachment of a `message/` type, or whose name ends in `.eml`, in upper or lower case.
 - Without `--clean`, an upcast is merged with the downcast by pressure, with no warning, which can
   give a wrong depth.
 - With `--near-surface top`, a cast that begins below the mixed layer gets a depth that's too deep,
@@ -133,6 +134,9 @@ These faults are caught only by simple rules:
   `> Subject:`, `Betreff:` or an indented `Subject:`, or with no subject. Nor is a name that's
   wrapped inside a word, or in HTML, or that comes after the subject is taken to end, as on a line
   that begins `Fwd:cast 8`.
+- **An email that's attached in some other way,** say as mail.txt or mail.mbox, isn't known for one.
+  It's searched like any file, so its chunk is believed unless its subject names another cast or
+  part. And if a message is cut short inside an attached email, the next one may go unnoticed.
 - **A part that's sent under a wrong number** holds its cast if two parts then have identical sample
   lines, or conflict. The checksum doesn't cover the subject, so any other chunk in a part's place
   is believed, even one that only differs from another part in its spacing.

@@ -18,7 +18,8 @@ pub fn read(bytes: [u8]) -> Mail {
   (message, _) = mime.parse(bytes, mime.Limits {})
   subject = message.headers.get_text("subject") else ""
   words = words_of(subject)
-  sections = searched_sections(message)
+  emails = emails_in(message)
+  sections = searched_sections(message, emails)
   texts = sections.map(section => {
     TextSection { text: section.text_lossy(), is_flowed: is_flowed(section) }
   })
@@ -27,7 +28,7 @@ pub fn read(bytes: [u8]) -> Mail {
   if parse_label(words) is some(label) {
     // A checksum doesn't say whose chunk it is. A message that was cut short runs on into the next
     // one, which shows in its bytes, and one that quotes another shows that in its text.
-    passed_over = emails_in(message) + sections.filter(is_sound_quoted_printable)
+    passed_over = emails + sections.filter(is_sound_quoted_printable)
     for other in raw_subjects(bytes, passed_over)
         + texts.flat_map(section => subjects_in(section.text, continues_quote)) {
       if label.is_contradicted_by(words_of(other)) { return :mixed(label, other) }
@@ -51,11 +52,14 @@ fn TextSection.chunks(self) -> List<Chunk> {
 }
 
 // The sections that may have chunks.
-fn searched_sections(message: mime.Part) -> List<mime.Part> {
+fn searched_sections(message: mime.Part, emails: [mime.Part]) -> List<mime.Part> {
   var sections = List<mime.Part>(), seen_starts = Set<Int>()
   for section in message.body_parts("text/plain") + message.attachments() {
     // HTML only repeats the text in a mangled form, and an attached email has a subject of its own.
     if section.headers.content_type() == "text/html" or is_email(section) { continue }
+
+    // An email that's typed as a multipart or as text may have been split into sections.
+    if emails.any(email => email.body_start <= section.body_start <= email.end) { continue }
 
     // Text that has a file name is in both lists.
     if seen_starts.add(section.body_start) { sections.push(section) }
@@ -68,9 +72,20 @@ fn is_flowed(section: mime.Part) -> Bool {
   section.headers.param_lossy("content-type", "format")?.lower_ascii() == "flowed"
 }
 
-fn is_email(section: mime.Part) -> Bool { section.headers.content_type().starts_with("message/") }
+fn is_email(section: mime.Part) -> Bool {
+  section.headers.content_type().starts_with("message/")
+    or names_email(section.headers.params("content-disposition"), "filename")
+    or names_email(section.headers.params("content-type"), "name")
+}
 
-fn emails_in(message: mime.Part) -> List<mime.Part> { message.attachments().filter(is_email) }
+// Headers.file_name gives nothing for a name that it can't decode, or that isn't safe to save.
+fn names_email(params: [(Text, Text)], key: Str) -> Bool {
+  params.any(((name, value)) => name.cut('*').0 == key and value.lower_ascii().ends_with(".eml"))
+}
+
+fn emails_in(section: mime.Part) -> List<mime.Part> {
+  if is_email(section) { [section] } else { section.parts.flat_map(emails_in) }
+}
 
 // Such text says just what it decodes to. In its bytes, the space in "cast=20" looks like a number.
 fn is_sound_quoted_printable(section: mime.Part) -> Bool {
