@@ -25,6 +25,9 @@ None.
 13. With `--near-surface top`, no cast goes without a depth just because it begins too deep.
 14. `top` only changes what's printed. The folder ends the same with or without it.
 15. A number for `--near-surface`, or no setting, gives the answers that it gave before `top`.
+16. By README.md's rules, a message that names or quotes another cast or part adds no chunk to any
+    cast, and nor does an attached email.
+17. No depth or profile uses a flagged reading, even with `--clean`.
 
 ## Other rules
 - A damaged copy isn't a conflict. It's reported once and counts as missing, and its subject's total
@@ -45,7 +48,7 @@ None.
 - A subject that names two casts or two parts is refused, even if one is written as `cast 7b`,
   `cast#8` or `part 3/3`. After `cast` or `part`, the words one to ten count, and so does any word
   with a digit, even a date, unless that word itself begins with `cast` or `part`. Cast 042 is
-  cast 42.
+  cast 42. `cast -7` won't do on its own, but beside a clear `cast 7` it names the same cast.
 - A mark is any character but a letter, a digit or a space, in any script. A zero-width space is a
   mark, so `cast 71` with one between its digits is never taken for cast 7.
 - A whole cast is still held if it has no samples, or a line that isn't a measurement: -20 to

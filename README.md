@@ -110,6 +110,8 @@ mailbox mentions, and those of the folder's held casts that are held even with c
 ## Limits
 - Attached emails aren't read, so a part that's forwarded as an attachment counts as missing. That's
   any attachment of a `message/` type, or whose name ends in `.eml`, in upper or lower case.
+- A chunk that an earlier release filed under the wrong cast stays there. To be rid of any, read the
+  cruise's mail into a new folder.
 - Without `--clean`, an upcast is merged with the downcast by pressure, with no warning, which can
   give a wrong depth.
 - With `--near-surface top`, a cast that begins below the mixed layer gets a depth that's too deep,
@@ -128,8 +130,8 @@ Cleaning's rules are simple, and they miss:
 These faults are caught only by simple rules:
 - **Another cast or part that's named in some other way** isn't noticed, so its chunk is believed.
   That goes for `casts 7 and 8`, `8th cast`, `CTDcast 8`, `cast VIII`, `station 8` and other
-  languages, and for a name in the message's text or a file's name. With no space before it, a
-  number ends at the next mark, so `cast_7-8` only names cast 7.
+  languages, and for a name in the message's text or an attachment's name. With no space before it,
+  a number ends at the next mark, so `cast_7-8` only names cast 7.
 - **Another cast's message that's quoted in some other way** isn't noticed either: under
   `> Subject:`, `Betreff:` or an indented `Subject:`, or with no subject. Nor is a name that's
   wrapped inside a word, or in HTML, or that comes after the subject is taken to end, as on a line
@@ -148,8 +150,9 @@ These faults are caught only by simple rules:
 
 ## What's proved, and what's tested
 The proofs begin after the mail has been read, and end before anything is printed. Only tested:
-- **Reading the mail:** which cast and part a message is, decoding its text, and finding its chunks
-  and their headers' numbers. A chunk that's filed under the wrong cast passes every proof below.
+- **Reading the mail:** which cast and part a message is, whether it names or quotes another, which
+  attachments are emails, decoding its text, and finding its chunks and their headers' numbers. A
+  chunk that's filed under the wrong cast passes every proof below.
 - **The numbers:** reading a sample line, and the formulas for depth and density. Density is tested
   against UNESCO's check values.
 - **The options and the output:** reading the options and acting on them, the CSV, and all that's
@@ -169,8 +172,8 @@ proved that:
   to n is there in exactly one version, and they all agree on n.
 - No cast gets a profile if two of its parts have identical lines, unless they're empty.
 - Without `--clean`, no cast gets a profile if any number in it reads as -9.991e-29 to -9.989e-29,
-  the bad-value flag. With `--clean`, no such line is kept. A line is only called flagged if it has
-  such a number. The flag's spellings are only tested.
+  the bad-value flag. With `--clean`, no such line is kept. A line with no such number is never read
+  as flagged. The flag's spellings are only tested.
 - Without `--clean`, a complete cast is only held for two parts with the same lines, for a line that
   isn't a sample, or for having no lines.
 - The lists of missing parts, conflicting parts and totals are exactly right, in order and with none

@@ -299,6 +299,28 @@ test "a file with any other name is searched" (name: FileName, transfer: Transfe
   expect read(multipart("mixed", ["\nHello", searched])) == :part(label, [chunk])
 }
 
+test "what README.md says isn't noticed leaves a part accepted" {
+  quoted = each(
+    "Subject: casts 42 and 8",
+    "Subject: 8th cast",
+    "Subject: CTDcast 8",
+    "Subject: cast VIII",
+    "Subject: station 8",
+    "Subject: cast_42-8",
+    "This is cast 8.",
+    "> Subject: cast 8",
+    "Betreff: cast 8",
+    " Subject: cast 8",
+    "Subject: CTD ca\nst 8",
+    "Subject: CTD\nFwd:cast 8",
+  )
+  expect read("{subject_line}\n{quoted}\n\n{chunk_text}") == :part(label, [chunk])
+
+  email = Transfer.plain.encode("Subject: data\n\n{chunk_text}")
+  unnoticed = file("application/octet-stream", :disposition, each(".txt", ".mbox"), email)
+  expect read(multipart("mixed", [unnoticed])) == :part(label, [chunk])
+}
+
 test "damaged mail doesn't stop the reader" (position: u16, byte: u8?) {
   var bytes = multipart("mixed", ["\nHello", attachment("text/csv", chunk_text)]).into_bytes()
   at = Int(position) % bytes.size

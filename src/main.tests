@@ -215,7 +215,8 @@ test "a part that's sent again under another number holds the cast" with scenari
 }
 
 test "a quoted subject that was wrapped is read to its end" with scenarios {
-  quoted = "-----Original Message-----\nSubject: R/V Petrel, cruise PE2027-01, Azores section, second leg, CTD"
+  quoted = "-----Original Message-----\n"
+    + "Subject: R/V Petrel, cruise PE2027-01, Azores section, second leg, CTD"
   subject = "cast 7 part 2 of 2"
   flowed = "{subject}\nContent-Type: text/plain; format=flowed"
   chunk = ship.chunk("40,18,35 60,18,35 100,15,35")
