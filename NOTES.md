@@ -5,29 +5,24 @@ None.
 
 ## Rules that must always hold
 1. A cast is processed only when every part from 1 to n is there exactly once, with the right line
-   count and checksum.
-2. Any other cast is held, has no profile, and exactly its missing parts are listed.
-3. A second copy of a part changes nothing if it's identical, and holds the cast if it isn't.
-4. A profile has only samples that the ship sent, in strictly increasing pressure.
-5. The mixed-layer depth is the first depth in the water past the threshold, and lies within the
-   measured range. With `--clean`, only the kept samples count.
-6. A part that was read is never lost, unless I discard it. The order of the mail, and how it's
+   count and checksum. Any other cast is held, has no depth or profile even with `--clean`, and
+   exactly its missing parts are listed.
+2. A second copy of a part changes nothing if it's identical, and holds the cast if it isn't.
+3. No cast is finished from a flagged reading, or from a chunk that stands in for two parts of that
+   same cast. No depth or profile uses either, even with `--clean`.
+4. By the rules for reading mail, a message that names or quotes another cast or part adds no chunk
+   to any cast, and nor does an attached email.
+5. A profile has only samples that the ship sent, unchanged and in strictly increasing pressure.
+   Every line of a cleaned cast is either kept, or counted under exactly one step.
+6. The mixed-layer depth is the first depth in the water past the threshold, and lies within the
+   measured range. It's never measured from a reading in the air, even with `--near-surface top`.
+   With `--clean`, only the kept samples count.
+7. With `--near-surface top`, no cast goes without a depth just because it begins too deep.
+8. A part that was read is never lost, unless it's discarded. The order of the mail, and how it's
    split between days, make no difference.
-7. No cast is finished from a chunk that stands in for two parts, or from a flagged reading.
-8. No depth is measured from a reading in the air, even with `--near-surface top`.
 9. A lost archive never hides another cast's result, and a finished cast with a sound archive can't
    be discarded, unless it's now held without `--clean`.
-10. Every line of a cleaned cast is either kept unchanged, in strictly increasing pressure, or
-    counted under exactly one step.
-11. Cleaning never gives a depth or a profile for a cast with a missing or conflicting part, or two
-    parts with the same samples.
-12. The folder ends the same with or without `--clean`, and `profile` changes no file.
-13. With `--near-surface top`, no cast goes without a depth just because it begins too deep.
-14. `top` only changes what's printed. The folder ends the same with or without it.
-15. A number for `--near-surface`, or no setting, gives the answers that it gave before `top`.
-16. By README.md's rules, a message that names or quotes another cast or part adds no chunk to any
-    cast, and nor does an attached email.
-17. No depth or profile uses a flagged reading, even with `--clean`.
+10. The folder ends the same with or without `--clean` or `top`, and `profile` changes no file.
 
 ## Other rules
 - A damaged copy isn't a conflict. It's reported once and counts as missing, and its subject's total
@@ -35,9 +30,9 @@ None.
 - Intact parts that disagree on the total hold the cast.
 - A whole cast is held if two parts that aren't empty have identical sample lines. The report names
   the first part that repeats an earlier one, and gives this reason before a bad line's.
-- Each chunk in a message counts as a copy of the part that its subject names. HTML and attached
-  emails aren't searched. If an attachment's two headers give different names, it's an email if
-  either ends in `.eml`.
+- Each chunk in a message counts as a copy of the part that its subject names.
+- HTML isn't searched for chunks, but a `Subject:` line in it can get a message refused.
+- If an attachment's two headers give different names, it's an email if either ends in `.eml`.
 - In `format=flowed` text, a chunk that fails its checksum has one space taken off each sample line
   that begins with one, and is checked again. Lines are never joined.
 - A message is refused whole, like a damaged copy, if another `Subject:` line in it names another
