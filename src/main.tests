@@ -1,8 +1,6 @@
-// These tests run the real main on a simulated machine.
-import server/scenarios {
-  CommandResult, check_all_or_nothing, check_concurrent, main_host, power_loss, read_file,
-  remove_file, run_command, write_file,
-}
+// What the scenes share. A scene runs the real main on a simulated machine, and scenes/ has a file
+// of them for each topic.
+import server/scenarios { CommandResult, main_host, read_file, run_command, write_file }
 import ./ship
 
 pub fn with_tool(scene: fn()) { scenarios.run(main, autostart: false, scene) }

@@ -79,31 +79,21 @@ test "a cleaned cast's top is the shallowest sample that's kept" with scenarios 
   })
 }
 
-test "a cast that begins in the air is measured from its first sample in the water" with scenarios {
-  messages = [
-    ship.part(1, 1, 1, "0.2,22,0.01 15,18,35 30,18,35 60,14,35"),
-    ship.part(2, 1, 1, "0.2,22,0.01 15,18,35"),
-    ship.part(3, 1, 1, "0.2,22,0.01"),
-  ]
-  with_tool(() => {
-    expect read(messages, "--near-surface top").stdout == """
-      cast 1: mixed-layer depth 59.479 m (+0.03 kg/m3 from 14.871 m); 4 samples, 0.198 to 59.479 m
-      cast 2: no mixed-layer depth (never +0.03 kg/m3 from 14.871 m); 2 samples, 0.198 to 14.871 m
-      cast 3: no mixed-layer depth (only readings in the air in the cast); 1 sample, 0.198 to 0.198 m
-
-      """
-  })
-}
-
 test "top passes over the air, and a cast that's all air gets no depth" with scenarios {
   messages = [
     ship.part(1, 1, 1, "0.2,22,0.01 2,18,35 10,18,35 30,15,35"),
-    ship.part(2, 1, 1, "0.1,22,0.01 0.2,22,0.01"),
+    ship.part(2, 1, 1, "0.2,22,0.01 15,18,35 30,18,35 60,14,35"),
+    ship.part(3, 1, 1, "0.2,22,0.01 15,18,35"),
+    ship.part(4, 1, 1, "0.2,22,0.01"),
+    ship.part(5, 1, 1, "0.1,22,0.01 0.2,22,0.01"),
   ]
   with_tool(() => {
     expect read(messages, "--near-surface top").stdout == """
       cast 1: mixed-layer depth 29.741 m (+0.03 kg/m3 from 1.982 m); 4 samples, 0.198 to 29.741 m
-      cast 2: no mixed-layer depth (only readings in the air in the cast); 2 samples, 0.099 to 0.198 m
+      cast 2: mixed-layer depth 59.479 m (+0.03 kg/m3 from 14.871 m); 4 samples, 0.198 to 59.479 m
+      cast 3: no mixed-layer depth (never +0.03 kg/m3 from 14.871 m); 2 samples, 0.198 to 14.871 m
+      cast 4: no mixed-layer depth (only readings in the air in the cast); 1 sample, 0.198 to 0.198 m
+      cast 5: no mixed-layer depth (only readings in the air in the cast); 2 samples, 0.099 to 0.198 m
 
       """
   })
