@@ -1,21 +1,4 @@
-import codec
-import ./ship
-
-type Form = plain | quoted_printable | base64 | attachment
-
-fn message(subject: Str, body: Str, form: Form) -> Text {
-  encoded = "Content-Transfer-Encoding: base64\n\n{codec.base64(body)}\n"
-  rest = match form {
-    :plain => "\n{body}"
-    :quoted_printable => "Content-Transfer-Encoding: quoted-printable\n\n"
-      + body.replace("=", "=3D").replace(" \n", "=20\n")
-    :base64 => encoded
-    :attachment => "Content-Type: multipart/mixed; boundary=edge\n\n--edge\n\nSee the file.\n"
-      + "--edge\nContent-Disposition: attachment; filename=chunk\n{encoded}--edge--\n"
-  }
-
-  "From ship@example.org Thu Jan  7 06:00:00 2027\nSubject: {subject}\n{rest}\n"
-}
+import ./ship { Transfer }
 
 fn delivery_of(file: Str) -> Delivery {
   var delivery = Delivery {}
@@ -49,8 +32,8 @@ fn expect_nothing_misfiled(delivery: Delivery) {
 }
 
 test "wherever a message is cut short, each part has the chunk that was sent for it" {
-  first = message(own_subject, ship.chunk(own_sample), each(Form.all))
-  second = message(each(Other.all).subject, ship.chunk(other_sample), each(Form.all))
+  first = ship.mime_email(own_subject, each(ship.forms(ship.chunk(own_sample))))
+  second = ship.mime_email(each(Other.all).subject, each(ship.forms(ship.chunk(other_sample))))
   for end in "From ".size..=first.size {
     expect_nothing_misfiled(delivery_of(first[..end] + second))
   }
@@ -60,7 +43,7 @@ test "a chunk that's quoted under another subject isn't taken for the message's 
   own = each("", ship.chunk(own_sample))
   quoted = "-----Original Message-----\n{each("Subject", "SUBJECT")}: {each(Other.all).subject}\n\n"
   body = "{own}{quoted}{ship.chunk(other_sample)}"
-  delivery = delivery_of(message(own_subject, body, each(Form.all)))
+  delivery = delivery_of(ship.mime_email(own_subject, each(ship.forms(body))))
   expect_nothing_misfiled(delivery)
   expect delivery.refusals.size == 1
 }
@@ -68,7 +51,7 @@ test "a chunk that's quoted under another subject isn't taken for the message's 
 test "a part may be forwarded, or sent as a reply" {
   subject = each(own_subject, "Please resend cast 7", "Missing parts")
   body = "-----Original Message-----\nSubject: {subject}\n\n{ship.chunk(own_sample)}"
-  delivery = delivery_of(message("Fwd: {own_subject}", body, each(Form.all)))
+  delivery = delivery_of(ship.mime_email("Fwd: {own_subject}", each(ship.forms(body))))
   expect_nothing_misfiled(delivery)
   expect delivery.intact_parts == 1 and delivery.refusals.is_empty()
 }
@@ -88,22 +71,19 @@ fn wrapped(subject: Str, breaks: [Break]) -> Text {
   text
 }
 
-fn is_accepted(body: Str, form: Form) -> Bool {
-  is_flowed = form != :attachment and each(false, true)
-  content_type = if is_flowed { "\nContent-Type: text/plain; format=flowed" } else { "" }
-  delivery = delivery_of(message("{own_subject}{content_type}", body, form))
+fn is_accepted(body: Str) -> Bool {
+  forms = ship.forms(body) + ship.forms(body, ["Content-Type: text/plain; format=flowed"])
+  delivery = delivery_of(ship.mime_email(own_subject, each(forms)))
   expect delivery.intact_parts + delivery.refusals.size == 1
   delivery.intact_parts == 1
 }
 
 test "however a quoted subject is wrapped, only the message's own is accepted" (
   breaks: [Break; 11],
-  form: Form,
 ) {
   label = each(own_subject, Other.next_part.subject, Other.next_cast.subject, "Cast 7 part 1 of 3")
   quoted = wrapped("R/V Petrel, at 06:00 UTC {label}", breaks)
-  expect is_accepted("{quoted}\n{each("", "\n")}{ship.chunk(own_sample)}", form)
-    == (label == own_subject)
+  expect is_accepted("{quoted}\n{each("", "\n")}{ship.chunk(own_sample)}") == (label == own_subject)
 }
 
 // A line below a quoted subject.
@@ -126,25 +106,33 @@ table Below  | line: Str            | ends_subject: Bool {
 test "a quoted subject ends at a blank line, a chunk or the next field, and only there" {
   below = each(Below.all)
   body = "Subject: R/V Petrel\n{below.line}\n{each("", " ")}cast 8\n"
-  bytes = message(own_subject, body, each(Form.all)).cut('\n').1 else panic("it has a From line")
+  bytes = ship.message(own_subject, each(ship.forms(body)))
   expect (mail.read(bytes) is :part(_, _)) == below.ends_subject
 }
 
 test "a quoted subject doesn't run on into the message's structure" {
   boundary = "----=_Part_123_456"
-  last = each("\nSubject: {own_subject}", "Content-Type: text/html\n\nSubject: Hi\n<img src=part3>")
-  sections = ["\n{ship.chunk(own_sample)}", last].map(section => "--{boundary}\n{section}\n")
-  subject = "{own_subject}\nContent-Type: multipart/mixed; boundary=\"{boundary}\""
-  delivery = delivery_of(ship.email(subject, "{sections.join("")}--{boundary}--\n"))
+  last = each(
+    ship.section("Subject: {own_subject}"),
+    ship.section("Subject: Hi\n<img src=part3>", headers: ["Content-Type: text/html"]),
+  )
+  content = ship.section(
+    ship.multipart_body([ship.section(ship.chunk(own_sample)), last], boundary),
+    headers: ["Content-Type: multipart/mixed; boundary=\"{boundary}\""],
+  )
+  delivery = delivery_of(ship.mime_email(own_subject, content))
   expect delivery.intact_parts == 1 and delivery.refusals.is_empty()
 }
 
-const quoted_printable_subject = "Fwd: {own_subject}\nContent-Transfer-Encoding: quoted-printable"
+// Takes a body that's already in quoted-printable, so that a test can choose how it's spelled.
+fn forwarded_as_encoded(body: Str) -> Text {
+  ship.mime_email("Fwd: {own_subject}", ship.section(body, headers: [ship.quoted_printable_header]))
+}
 
 test "a part that quotes its own subject may be sent as quoted-printable" {
   subject = each("R/V Petrel, cast 7 part 1=\n of 2", "cast 7 part 1 of 2=20")
   body = "Subject: {subject}\n\n{ship.chunk(own_sample).replace("=", "=3D")}"
-  delivery = delivery_of(ship.email(quoted_printable_subject, body))
+  delivery = delivery_of(forwarded_as_encoded(body))
   expect delivery.intact_parts == 1 and delivery.refusals.is_empty()
 }
 
@@ -169,7 +157,7 @@ test "how quoted-printable spells a quoted subject makes no difference" (
   subject = each(own_subject, Other.next_cast.subject, Other.other_total.subject)
   chunk = ship.chunk(own_sample)
   encoded = "Subject: {quoted_printable(subject, spellings)}\n\n{chunk.replace("=", "=3D")}"
-  expect delivery_of(ship.email(quoted_printable_subject, encoded))
+  expect delivery_of(forwarded_as_encoded(encoded))
     == delivery_of(ship.email(own_subject, "Subject: {subject}\n\n{chunk}"))
 }
 
@@ -186,8 +174,9 @@ fn Line.stuffed(self) -> Text {
   if @indent > 0 or @has_extra_space { " {@text()}" } else { @text() }
 }
 
-fn texts_read(content_type: Str, body: Str, form: Form) -> List<Text> {
-  delivery = delivery_of(message("{own_subject}\nContent-Type: {content_type}", body, form))
+fn texts_read(content_type: Str, body: Str, transfer: Transfer) -> List<Text> {
+  content = ship.section(body, transfer, ["Content-Type: {content_type}"])
+  delivery = delivery_of(ship.mime_email(own_subject, content))
   expect delivery.intact_parts + delivery.refusals.size == 1
   delivery.casts[7].parts.map(part => part.text)
 }
@@ -196,20 +185,23 @@ test "flowed text gives the lines that were sent, whether or not spaces were add
   lines: List<Line>,
 ) {
   flowed = each("text/plain; format=flowed", `Text/Plain; DelSp=yes; Format="Flowed"`)
-  form = each(Form.plain, :quoted_printable, :base64)
+  transfer = each(Transfer.all)
   sent = lines.map(line => line.text()).join("")
   header = ship.chunk_of(sent).lines()[0]
   stuffed = lines.map(line => line.stuffed()).join("")
-  expect texts_read(flowed, "{header}\n{stuffed}", form) == [sent]
-  expect texts_read(flowed, "{header}\n{sent}", form) == [sent]
+  expect texts_read(flowed, "{header}\n{stuffed}", transfer) == [sent]
+  expect texts_read(flowed, "{header}\n{sent}", transfer) == [sent]
 
   // Any other change is still damage, and so is that one in text that isn't flowed.
   if not lines.is_empty() {
-    expect texts_read(flowed, "{header}\n  {stuffed}", form) == []
+    expect texts_read(flowed, "{header}\n  {stuffed}", transfer) == []
   }
 
   if stuffed != sent {
-    expect texts_read(each("text/plain", "text/plain; format=fixed"), "{header}\n{stuffed}", form)
-      == []
+    expect texts_read(
+      each("text/plain", "text/plain; format=fixed"),
+      "{header}\n{stuffed}",
+      transfer,
+    ) == []
   }
 }

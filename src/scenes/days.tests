@@ -27,20 +27,10 @@ test "the example in README.md runs as shown" with scenarios {
 }
 
 test "a cruise goes on through a refusal, a late conflict and a discard" with scenarios {
-  forwarded = """
-    From ship Mon Jan  4 00:00:00 2027
-    Subject: Fwd: cast 8 part 1 of 2
-    Content-Transfer-Encoding: quoted-printable
-
-    Subject: R/V Petrel, cast=208 part 1=
-     of 2
-
-    # lines=3D2 crc32=3D677a922e
-    3,18,35
-    9,18,35
-
-
-    """
+  encoded = "Subject: R/V Petrel, cast=208 part 1=\n of 2\n\n"
+    + "# lines=3D2 crc32=3D677a922e\n3,18,35\n9,18,35\n"
+  content = ship.section(encoded, headers: [ship.quoted_printable_header])
+  forwarded = ship.mime_email("Fwd: cast 8 part 1 of 2", content)
   damaged = ship.part(8, 2, 2, "20,18,35 45,16,35").replace("45,16", "45,17")
   held_8 = "cast 8: held: missing part 2 of 2\n"
   held_10 = "cast 10: held: missing parts 1, 3-6 of 6\n"

@@ -1,5 +1,4 @@
 // Which part a message is taken for, and which of its chunks are believed.
-import codec
 import server/scenarios { CommandResult }
 import ../main { finished, lower, mixed_water, read, upper, with_tool }
 import ../ship
@@ -23,9 +22,8 @@ test "a part that's sent as flowed text is identical to a plain copy" with scena
   with_tool(() => {
     chunk = ship.chunk_of("  2.0, 18.0, 35.0\n 10.0, 18.0, 35.0\n100.0, 12.0, 35.0\n")
     content_type = "Content-Type: text/plain; charset=utf-8; format=flowed"
-    flowed = [5, 6].map(
-      cast => ship.email("cast {cast} part 1 of 1\n{content_type}", chunk.replace("\n ", "\n  "))
-    )
+    stuffed = ship.section(chunk.replace("\n ", "\n  "), headers: [content_type])
+    flowed = [5, 6].map(cast => ship.mime_email("cast {cast} part 1 of 1", stuffed))
     line = "mixed-layer depth 99.123 m (+0.03 kg/m3 from 9.914 m); 3 samples, 1.982 to 99.123 m"
     expect read([flowed[0], ship.email("cast 6 part 1 of 1", chunk), flowed[1]]) == CommandResult {
       stdout: "cast 5: {line}\ncast 6: {line}\n",
@@ -112,24 +110,27 @@ test "a quoted subject that was wrapped is read to its end" with scenarios {
   quoted = "-----Original Message-----\n"
     + "Subject: R/V Petrel, cruise PE2027-01, Azores section, second leg, CTD"
   subject = "cast 7 part 2 of 2"
-  flowed = "{subject}\nContent-Type: text/plain; format=flowed"
+  flowed = "Content-Type: text/plain; format=flowed"
   chunk = ship.chunk("40,18,35 60,18,35 100,15,35")
   with_tool(() => {
     strays = read([
       ship.part(7, 1, 2, mixed_water),
       ship.email(subject, "{quoted}\ncast 8 part 2 of 2\n\n{chunk}"),
-      ship.email(flowed, "{quoted} \ncast 8 part 2 of 2\n\n{chunk}"),
+      ship.mime_email(subject, ship.section("{quoted} \ncast 8 part 2 of 2\n\n{chunk}", headers: [
+        flowed,
+      ])),
       ship.email(subject, "{quoted}\nand oxygen, cast\n8 part 2 of 2\n{chunk}"),
     ])
     expect strays.stdout == "cast 7: held: missing part 2 of 2\n"
     expect strays.stderr.ends_with(" 1 new part, 0 duplicates, 3 refused, 0 unrelated\n")
 
     boundary = "----=_Part_123_456"
-    own = ship.email(
-      "Fwd: {subject}, and forecast 8\nContent-Type: multipart/mixed;\n boundary=\"{boundary}\"",
-      "--{boundary}\n\n{quoted} cast\n7 part 2\nof 2\nReply-To: cast-8@example.org\n\n"
-        + "{ship.chunk("30,17,35 50,15,35")}\n--{boundary}--\n",
-    )
+    text = "{quoted} cast\n7 part 2\nof 2\nReply-To: cast-8@example.org\n\n"
+      + ship.chunk("30,17,35 50,15,35")
+    content = ship.section(ship.multipart_body([ship.section(text)], boundary), headers: [
+      "Content-Type: multipart/mixed;\n boundary=\"{boundary}\"",
+    ])
+    own = ship.mime_email("Fwd: {subject}, and forecast 8", content)
     expect read([own]) == CommandResult {
       stdout: "cast 7: mixed-layer depth 29.741 m (+0.03 kg/m3 from 9.914 m); "
         + "5 samples, 1.982 to 49.567 m\n",
@@ -138,30 +139,22 @@ test "a quoted subject that was wrapped is read to its end" with scenarios {
   })
 }
 
-fn with_file(subject: Str, text: Str, name: Str, contents: Str, is_base64: Bool) -> Text {
-  body = if is_base64 {
-    "Content-Transfer-Encoding: base64\n\n{codec.base64(contents)}\n"
-  } else {
-    "\n{contents}"
-  }
-
-  ship.email(
-    "{subject}\nContent-Type: multipart/mixed; boundary=edge",
-    "--edge\n\n{text}\n--edge\nContent-Type: application/octet-stream\n"
-      + "Content-Disposition: attachment; filename={name}\n{body}\n--edge--\n",
-  )
-}
-
 test "an email that's attached as an ordinary file isn't searched" with scenarios {
   deep_water = "40,18,35 60,18,35 100,15,35"
   part_1 = "From: ship@example.org\nSubject: cast 7 part 1 of 2\n\n{ship.chunk(mixed_water)}"
   unnamed = "From: ship@example.org\nSubject: data\n\n{ship.chunk("{mixed_water} {deep_water}")}"
   own = ship.chunk("{mixed_water} 30,17,35 50,15,35")
+  (note, binary) = (ship.section("See the file.\n"), "Content-Type: application/octet-stream")
+  (seventh, eighth, ninth) = (
+    [ship.section(ship.chunk(deep_water)), ship.attachment("part1.eml", part_1, :plain, [binary])],
+    [note, ship.attachment("DATA.EML", unnamed, :base64, [binary])],
+    [note, ship.attachment("chunk.dat", own, :base64, [binary])],
+  )
   with_tool(() => {
     result = read([
-      with_file("cast 7 part 2 of 2", ship.chunk(deep_water), "part1.eml", part_1, false),
-      with_file("cast 8 part 1 of 1", "See the file.\n", "DATA.EML", unnamed, true),
-      with_file("cast 9 part 1 of 1", "See the file.\n", "chunk.dat", own, true),
+      ship.mime_email("cast 7 part 2 of 2", ship.multipart(seventh)),
+      ship.mime_email("cast 8 part 1 of 1", ship.multipart(eighth)),
+      ship.mime_email("cast 9 part 1 of 1", ship.multipart(ninth)),
     ])
     expect result.stdout == """
       cast 7: held: missing part 1 of 2
