@@ -1,19 +1,16 @@
-import codec
+import ./ship { Transfer }
 
 const label = Label { cast: 42, place: Place { number: 2, total: 5 } }
 const chunk = Chunk { header_line: "# lines=1 crc32=0", text: "5,20,35\n" }
 const chunk_text = "# lines=1 crc32=0\n5,20,35\n"
-const subject_line = "Subject: Cast 42 part 2 of 5\n"
+const own_subject = "Cast 42 part 2 of 5"
 
-fn multipart(kind: Str, sections: [Text]) -> Text {
-  body = sections.map(section => "--edge\n{section}\n").join("")
-  "{subject_line}Content-Type: multipart/{kind}; boundary=edge\n\n{body}--edge--\n"
+fn read_text(subject: Str, text: Str = chunk_text) -> Mail {
+  read(ship.message(subject, ship.section(text)))
 }
 
-fn attachment(content_type: Str, contents: [u8]) -> Text {
-  "Content-Type: {content_type}\nContent-Disposition: attachment; filename=chunk\n"
-    + "Content-Transfer-Encoding: base64\n\n{codec.base64(contents)}\n"
-}
+// Reads a message that has the label's subject.
+fn read_content(content: Str) -> Mail { read(ship.message(own_subject, content)) }
 
 test "a subject may have other words, and be folded or encoded" {
   subject = each(
@@ -24,7 +21,7 @@ test "a subject may have other words, and be folded or encoded" {
     "Cast 42 part 2 of 5, southern part (west of Azores)",
     "=?utf-8?Q?Cast_42_=E2=80=94_part_2_of_5?=",
   )
-  expect read("Subject: {subject}\n\n{chunk_text}") == :part(label, [chunk])
+  expect read_text(subject) == :part(label, [chunk])
 }
 
 type Word = cast | part | of | no | west | casts | partial | station | azores
@@ -35,7 +32,7 @@ test "words that name no number never change a label" (first: Remark, last: Rema
   (before_label, after_label) =
     (first.map(word => word.name).join(" "), last.map(word => word.name).join(" "))
   subject = "{before_label} cast 42 {between} part 2 of 5 {after_label}"
-  expect read("Subject: {subject}\n\n{chunk_text}") == :part(label, [chunk])
+  expect read_text(subject) == :part(label, [chunk])
 }
 
 test "an unclear subject is never guessed at" {
@@ -52,11 +49,12 @@ test "an unclear subject is never guessed at" {
     "Cast 42 part three of five (after part 2 of 5)",
     "Cast 42 part III of 5 (after part 2 of 5)",
   )
-  expect read("Subject: {subject}\n\nHello\n") == :unlabeled(subject)
+  expect read_text(subject, "Hello\n") == :unlabeled(subject)
 }
 
-// Ways to name a cast or a part, where N is its number. With a suffix, it's never just number N.
-table Naming    | pattern: Str   | has_suffix: Bool {
+// Fixed ways to name a cast or a part, in which a test draws the number N. With a suffix, it's
+// never just number N.
+table Idiom     | pattern: Str   | has_suffix: Bool {
   plain_cast    | "cast N"       | false
   padded_cast   | "(CAST #00N)"  | false
   numbered_cast | "cast no. N"   | false
@@ -77,20 +75,20 @@ table Naming    | pattern: Str   | has_suffix: Bool {
 }
 
 type Small = Int where 1 <= it <= 3
-type Mention { naming: Naming, number: Small, is_first: Bool }
+type Mention { idiom: Idiom, number: Small, is_first: Bool }
 type Mentions = List<Mention> where it.size <= 3
 
 test "a subject that names any other cast or part is refused" (own: Small, mentions: Mentions) {
   var subject = "Cast {own} part {own} of 3"
-  for Mention { naming, number, is_first } in mentions {
-    words = naming.pattern.replace("N", "{number}")
+  for Mention { idiom, number, is_first } in mentions {
+    words = idiom.pattern.replace("N", "{number}")
     subject = if is_first { "{words}, {subject}" } else { "{subject}, {words}" }
   }
 
-  mail = read("Subject: {subject}\n\n{chunk_text}")
-  if mentions.any(mention => mention.number != own or mention.naming.has_suffix) {
+  mail = read_text(subject)
+  if mentions.any(mention => mention.number != own or mention.idiom.has_suffix) {
     expect mail == :unlabeled(subject)
-  } else if mentions.all(mention => mention.naming != :slash_part) {
+  } else if mentions.all(mention => mention.idiom != :slash_part) {
     expect mail == :part(Label { cast: own, place: Place { number: own, total: 3 } }, [chunk])
   }
 }
@@ -123,21 +121,20 @@ fn Filler.text(self) -> Text {
 // Expects a remark to get the message refused or not, in its subject or in one that it quotes.
 fn expect_remark(remark: Str, is_refused: Bool) {
   subject = each("{remark} (Cast 42 part 2 of 5)", "Cast 42 part 2 of 5 {remark}")
-  expect read("Subject: {subject}\n\n{chunk_text}")
-    == if is_refused { :unlabeled(subject) } else { :part(label, [chunk]) }
-  expect read("{subject_line}\nSubject: {remark}\n\n{chunk_text}")
+  expect read_text(subject) == if is_refused { :unlabeled(subject) } else { :part(label, [chunk]) }
+  expect read_text(own_subject, "Subject: {remark}\n\n{chunk_text}")
     == if is_refused { :mixed(label, remark) } else { :part(label, [chunk]) }
 }
 
-// Each begins with "cast" or "part", and N stands for what comes before the number.
-table Name    | pattern: Str  | is_other: Bool {
-  own_cast    | "CastN42"     | false
-  next_cast   | "CastN43"     | true
-  letter_cast | "castN42b"    | true
-  own_part    | "partN2"      | false
-  next_part   | "PARTN3"      | true
-  own_total   | "partN2 of 5" | false
-  other_total | "partN2 of 6" | true
+// Unlike an Idiom, each of these has a fixed number, and a test draws the Gap that goes at the @.
+table GappedName | pattern: Str  | is_other: Bool {
+  own_cast       | "Cast@42"     | false
+  next_cast      | "Cast@43"     | true
+  letter_cast    | "cast@42b"    | true
+  own_part       | "part@2"      | false
+  next_part      | "PART@3"      | true
+  own_total      | "part@2 of 5" | false
+  other_total    | "part@2 of 6" | true
 }
 
 test "another cast or part is noticed among any marks and spaces, and no other is" (
@@ -145,8 +142,8 @@ test "another cast or part is noticed among any marks and spaces, and no other i
   gap: Gap,
   trail: Marks,
 ) {
-  name = each(Name.all)
-  words = name.pattern.replace("N", gap.map(filler => filler.text()).join(""))
+  name = each(GappedName.all)
+  words = name.pattern.replace("@", gap.map(filler => filler.text()).join(""))
   expect_remark("{each("", "CTD")}{lead.text()}{words}{text_of(trail)}", name.is_other)
 }
 
@@ -182,16 +179,13 @@ test "any marks may come before cast or part, and after the cast's number or the
   tag = if lead.is_empty() { "" } else { "{each("", "Fwd")}{text_of(lead)}" }
   joint = if between.is_empty() { " " } else { text_of(between) + each("", " ") }
   subject = "{tag}{first}{joint}{second}{text_of(trail)}{each("", " again")}"
-  expect read("Subject: {subject.replace(" ", space.text())}\n\n{chunk_text}")
-    == :part(label, [chunk])
+  expect read_text(subject.replace(" ", space.text())) == :part(label, [chunk])
 }
 
 test "marks that join a number to anything else leave it unclear" (run: Marks) {
   suffix = text_of(run) + each("b", "1", "é", "½", "partial", "castle")
   subject = each("Cast 42{suffix} part 2 of 5", "Cast 42 part 2 of 5{suffix} again")
-  if suffix != "1" {
-    expect read("Subject: {subject}\n\n{chunk_text}") == :unlabeled(subject)
-  }
+  if suffix != "1" { expect read_text(subject) == :unlabeled(subject) }
 }
 
 test "what's passed over in another name doesn't make a clear label" {
@@ -203,59 +197,60 @@ test "what's passed over in another name doesn't make a clear label" {
     "Cast 42 part 2! of 5",
     "Cast 42 part 2 of -5",
   )
-  expect read("Subject: {subject}\n\n{chunk_text}") == :unlabeled(subject)
+  expect read_text(subject) == :unlabeled(subject)
 }
 
 test "other mail is unrelated, unless it has a chunk" {
-  expect read("Subject: Forecast 42 part 2 of 5\n\nGales\n") == :unrelated
+  expect read_text("Forecast 42 part 2 of 5", "Gales\n") == :unrelated
   expect read("") == :unrelated
-  expect read("From: ship\n\n{chunk_text}") == :unlabeled("")
+  expect read(ship.section(chunk_text, headers: ["From: ship"])) == :unlabeled("")
+}
+
+fn typed_file(content_type: Str, contents: [u8]) -> Text {
+  ship.attachment("chunk", contents, :base64, ["Content-Type: {content_type}"])
 }
 
 test "a chunk may be a base64 attachment, beside a note and a picture" {
   content_type = each("text/plain", "text/csv", "application/octet-stream")
   contents = each("", "\u{feff}") + chunk_text.replace("\n", each("\n", "\r\n"))
-  logo = attachment("image/png", [0x89, 0xff, 0])
-  expect read(multipart("mixed", ["\nSee the file.", logo, attachment(content_type, contents)]))
-    == :part(label, [chunk])
-  expect read(subject_line + attachment(content_type, contents)) == :part(label, [chunk])
+  (note, logo) = (ship.section("See the file."), typed_file("image/png", [0x89, 0xff, 0]))
+  file = typed_file(content_type, contents)
+  expect read_content(ship.multipart([note, logo, file])) == :part(label, [chunk])
+  expect read_content(file) == :part(label, [chunk])
 }
 
 test "a chunk in the text and one in an attachment are both found" {
-  expect read(multipart("mixed", ["\n{chunk_text}", attachment("text/csv", chunk_text)]))
-    == :part(label, [chunk, chunk])
+  expect read_content(ship.multipart([
+    ship.section(chunk_text),
+    typed_file("text/csv", chunk_text),
+  ])) == :part(label, [chunk, chunk])
 }
 
 test "the HTML version and attached emails are passed over" {
-  html = "Content-Type: text/html\n\n<pre>\n{chunk_text}</pre>"
-  expect read(multipart("alternative", ["\n{chunk_text}", html])) == :part(label, [chunk])
-  attached = "Content-Type: message/rfc822\n\nSubject: Cast 7 part 1 of 1\n\n{chunk_text}"
-  expect read(multipart("mixed", [attached])) == :part(label, [])
+  html = ship.section("<pre>\n{chunk_text}</pre>", headers: ["Content-Type: text/html"])
+  expect read_content(ship.multipart([ship.section(chunk_text), html], "alternative"))
+    == :part(label, [chunk])
+
+  email = ship.message("Cast 7 part 1 of 1", ship.section(chunk_text))
+  attached = ship.section(email, headers: ["Content-Type: message/rfc822"])
+  expect read_content(ship.multipart([attached])) == :part(label, [])
 }
 
-// Ways to give an attachment a name, with @ for its extension. Each follows the content type.
-table FileName | fields: Str {
-  disposition  | "\nContent-Disposition: attachment; filename=a@"
-  shown_inline | "\nContent-Disposition: inline; FILENAME=\"C:/Re: a@\""
-  of_type      | "; name=\"a@\""
-  in_sections  | "\nContent-Disposition: attachment; filename*0=a; filename*1=@"
-  encoded      | "\nContent-Disposition: attachment; filename=\"=?utf-8?Q?=C3=A9@?=\""
-  odd_charset  | "\nContent-Disposition: attachment; filename*=x-unknown''a@"
-  with_control | "\nContent-Disposition: attachment; filename*=utf-8''a%01@"
+// Ways to give an attachment a name, with @ for its extension.
+table FileName | after_type: Str | disposition: Str? {
+  attached     | ""              | "attachment; filename=a@"
+  shown_inline | ""              | "inline; FILENAME=\"C:/Re: a@\""
+  of_type      | "; name=\"a@\"" | none
+  in_sections  | ""              | "attachment; filename*0=a; filename*1=@"
+  encoded      | ""              | "attachment; filename=\"=?utf-8?Q?=C3=A9@?=\""
+  odd_charset  | ""              | "attachment; filename*=x-unknown''a@"
+  with_control | ""              | "attachment; filename*=utf-8''a%01@"
 }
 
-type Transfer = plain | quoted_printable | base64
-
-fn Transfer.encode(self, text: Str) -> Text {
-  match self {
-    :plain => "\n{text}"
-    :quoted_printable => "Content-Transfer-Encoding: quoted-printable\n\n{text.replace("=", "=3D")}"
-    :base64 => "Content-Transfer-Encoding: base64\n\n{codec.base64(text)}\n"
-  }
-}
-
-fn file(content_type: Str, name: FileName, extension: Str, body: Str) -> Text {
-  "Content-Type: {content_type}{name.fields.replace("@", extension)}\n{body}"
+fn FileName.headers(self, content_type: Str, extension: Str) -> List<Text> {
+  var headers: List<Text> = ["Content-Type: {content_type}{@after_type}"]
+  if @disposition is some(value) { headers.push("Content-Disposition: {value}") }
+  headers.map(header => header.replace("@", extension))
 }
 
 const other_chunk = "# lines=1 crc32=0\n50,15,35\n"
@@ -280,23 +275,23 @@ test "a file named .eml makes no difference, whatever it is and holds" (
     "message/rfc822",
     "multipart/mixed; boundary=inner",
   )
-  email = file(content_type, name, each(".eml", ".EML", ".eMl"), transfer.encode(attached.text))
-  own = "\n{chunk_text}"
-  expect read(multipart("mixed", each([own, email], [email, own]))) == :part(label, [chunk])
-  expect read(subject_line + email) == :part(label, [])
+  headers = name.headers(content_type, each(".eml", ".EML", ".eMl"))
+  (own, email) = (ship.section(chunk_text), ship.section(attached.text, transfer, headers))
+  expect read_content(ship.multipart(each([own, email], [email, own]))) == :part(label, [chunk])
+  expect read_content(email) == :part(label, [])
 }
 
 test "a uuencoded file in the text is an email if it's named .eml" {
   (name, count) = each(("a.eml", 1), ("a.csv", 2))
-  mail = read("{subject_line}\n{chunk_text}\nbegin 644 {name}\n*(R!L:6YE<STP\"@``\n`\nend\n")
+  mail = read_text(own_subject, "{chunk_text}\nbegin 644 {name}\n*(R!L:6YE<STP\"@``\n`\nend\n")
   expect mail is :part(_, chunks) and chunks.size == count
 }
 
 test "a file with any other name is searched" (name: FileName, transfer: Transfer) {
   extension = each(".csv", ".eml.csv", ".emlx", "eml", ".html")
   content_type = each("application/octet-stream", "text/plain")
-  searched = file(content_type, name, extension, transfer.encode(chunk_text))
-  expect read(multipart("mixed", ["\nHello", searched])) == :part(label, [chunk])
+  searched = ship.section(chunk_text, transfer, name.headers(content_type, extension))
+  expect read_content(ship.multipart([ship.section("Hello"), searched])) == :part(label, [chunk])
 }
 
 test "what README.md says isn't noticed leaves a part accepted" {
@@ -314,15 +309,17 @@ test "what README.md says isn't noticed leaves a part accepted" {
     "Subject: CTD ca\nst 8",
     "Subject: CTD\nFwd:cast 8",
   )
-  expect read("{subject_line}\n{quoted}\n\n{chunk_text}") == :part(label, [chunk])
+  expect read_text(own_subject, "{quoted}\n\n{chunk_text}") == :part(label, [chunk])
 
-  email = Transfer.plain.encode("Subject: data\n\n{chunk_text}")
-  unnoticed = file("application/octet-stream", :disposition, each(".txt", ".mbox"), email)
-  expect read(multipart("mixed", [unnoticed])) == :part(label, [chunk])
+  email = ship.message("data", ship.section(chunk_text))
+  binary = "Content-Type: application/octet-stream"
+  unnoticed = ship.attachment(each("a.txt", "a.mbox"), email, :plain, [binary])
+  expect read_content(ship.multipart([unnoticed])) == :part(label, [chunk])
 }
 
 test "damaged mail doesn't stop the reader" (position: u16, byte: u8?) {
-  var bytes = multipart("mixed", ["\nHello", attachment("text/csv", chunk_text)]).into_bytes()
+  content = ship.multipart([ship.section("Hello"), typed_file("text/csv", chunk_text)])
+  var bytes = ship.message(own_subject, content).into_bytes()
   at = Int(position) % bytes.size
   if byte is some(changed) { bytes[at] = changed } else { bytes.truncate(at) }
   _ = read(bytes)
