@@ -3,7 +3,8 @@ import io
 import system
 import extra/mbox
 import ./casts { Cast }
-import ./mail { CastNumber, Label }
+import ./labels { CastNumber, Label }
+import ./mail
 import ./parts { Chunk, Damage, Part }
 
 // `message` counts from 1.

@@ -4,7 +4,7 @@ import error
 import io
 import system
 import ./casts { Cast }
-import ./mail { CastNumber }
+import ./labels { CastNumber }
 import ./mailbox
 import ./mixed_layer { Criterion, NearSurface, Threshold }
 import ./parts { Ordinal }

@@ -2,7 +2,7 @@
 import json
 import ./casts { Cast, Hold, Span }
 import ./cleaning { Cleaned }
-import ./mail { CastNumber, Label }
+import ./labels { CastNumber, Label }
 import ./mailbox { Delivery, Refusal }
 import ./mixed_layer { Criterion }
 import ./profiles { Profile, Sample }

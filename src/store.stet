@@ -11,7 +11,7 @@
 import io
 import json { Json }
 import ./casts { Cast }
-import ./mail { CastNumber }
+import ./labels { CastNumber }
 import ./parts { Ordinal }
 import ./profiles { Profile }
 
