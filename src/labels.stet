@@ -6,7 +6,10 @@ pub type CastNumber = Int where it >= 0
 
 pub data Label { cast: CastNumber, place: Place }
 
-const punctuation = ascii_set(",.:;#()[]")
+// The few marks that are taken off both ends of every word, so that even a label may have them
+// anywhere, as in "cast #42" or "part (2) of 5". Any other mark stays for `is_mark` to find: it may
+// follow a label's cast or total, but "cast -42" is no label.
+const ignored_marks = ascii_set(",.:;#()[]")
 
 // A word ends at any kind of space, or where "cast" or "part" follows a mark. Other marks inside a
 // word stay, so that cast 42.1 or 42-b is never taken for cast 42.
@@ -20,10 +23,12 @@ pub fn words_of(subject: Str) -> List<Text> {
   }
 
   unicode.words(spaced)
-    .map(word => copy word.trim_chars(punctuation))
+    .map(word => copy word.trim_chars(ignored_marks))
     .filter(word => not word.is_empty())
 }
 
+// Any character but a letter, a digit or a space. A label has to be clear, but another cast or part
+// is noticed past all of these.
 fn is_mark(char: Char) -> Bool {
   is_digit = unicode.category(char) is :decimal_number | :letter_number | :other_number
   not (is_digit or unicode.is_letter(char) or char.is_space())
@@ -80,20 +85,30 @@ fn parse_place(k: Str, n: Str) -> Place? {
 // Whether the words name another cast or part, even in a way that wouldn't do for a label.
 pub fn Label.is_contradicted_by(self, words: [Text]) -> Bool {
   for at in 0..words.size {
-    if name_after("cast", words[at..]) is some((name, _)) and is_other(name, @cast) { return true }
-
-    (k, rest) = name_after("part", words[at..]) else continue
-    if is_other(k, @place.number) { return true }
-    if rest is ["of", word, ..] {
-      // "part 2 of several" has another total, but "part_2 of the upcast" is only a remark.
-      n = without_trailing_marks(word)
-      is_plain = words[at..] is ["part", _, "of", ..]
-      names_total = looks_like_number(n) or (is_plain and looks_like_number(k))
-      if names_total and parse_place(k, n) != @place { return true }
+    if begins_other_cast(words[at..], @cast) or begins_other_place(words[at..], @place) {
+      return true
     }
   }
 
   false
+}
+
+fn begins_other_cast(words: [Text], cast: CastNumber) -> Bool {
+  name_after("cast", words) is some((name, _)) and is_other(name, cast)
+}
+
+fn begins_other_place(words: [Text], place: Place) -> Bool {
+  (k, rest) = name_after("part", words) else return false
+  match rest {
+    // Before a total, any word is a part's number, as in "part III of 5".
+    ["of", n, ..] if looks_like_number(without_trailing_marks(n)) => parse_place(k, n) != place
+
+    // In a label's own form, any word after a part's number is a total, as in "part 2 of several".
+    ["of", _, ..] if words is ["part", _, "of", ..] => looks_like_number(k)
+
+    // Otherwise there's no total, as in "part 3" or "part_2 of the upcast".
+    else => is_other(k, place.number)
+  }
 }
 
 fn is_other(name: Str, number: Int) -> Bool {

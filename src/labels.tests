@@ -112,7 +112,7 @@ fn expect_remark(remark: Str, is_refused: Bool) {
   subject = each("{remark} (Cast 42 part 2 of 5)", "Cast 42 part 2 of 5 {remark}")
   expect read_text(subject) == if is_refused { :unlabeled(subject) } else { :part(label, [chunk]) }
   expect read_text(own_subject, "Subject: {remark}\n\n{chunk_text}")
-    == if is_refused { :mixed(label, remark) } else { :part(label, [chunk]) }
+    == if is_refused { :contradicted(label, remark) } else { :part(label, [chunk]) }
 }
 
 // Unlike an Idiom, each of these has a fixed number, and a test draws the Gap that goes at the @.
@@ -145,6 +145,18 @@ test "cast and part name nothing just after a letter or a digit, or at a longer 
 
 test "after marks too, a number word counts, and so does a word with a digit" {
   expect_remark(each("cast-eight", `cast "eight"`, "cast=L2", "Part-III of 5", "cast - 42.1"), true)
+}
+
+test "a word in a total's place counts only in a label's own form" {
+  (remark, is_refused) = each(
+    ("part 2 of several", true),
+    ("part two! of several", true),
+    ("part_2 of several", false),
+    ("part no. 2 of several", false),
+    ("part west of several", false),
+    ("part_3 of several", true),
+  )
+  expect_remark(remark, is_refused)
 }
 
 test "a file's name or a remark that names no other number is passed over" {

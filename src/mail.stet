@@ -7,7 +7,8 @@ import ./sections { Sections }
 
 pub type Mail =
   | part(label: Label, chunks: List<Chunk>)
-  | mixed(label: Label, other_subject: Text)  // Its chunks may be those of another part.
+  // Another subject in it names another cast or part, whose chunks these may be.
+  | contradicted(label: Label, other_subject: Text)
   | unlabeled(subject: Text)  // It looks like a part, but doesn't say clearly which.
   | unrelated
 
@@ -25,7 +26,7 @@ pub fn read(bytes: [u8]) -> Mail {
 
   // A checksum doesn't say whose chunk it is, so no subject in the message may name another.
   for other in quotes.subjects(bytes, sections) {
-    if label.is_contradicted_by(labels.words_of(other)) { return :mixed(label, other) }
+    if label.is_contradicted_by(labels.words_of(other)) { return :contradicted(label, other) }
   }
 
   :part(label, chunks)

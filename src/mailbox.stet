@@ -12,7 +12,7 @@ pub data Refusal { message: Int, reason: Reason }
 
 pub type Reason =
   | damaged(Label, Damage)
-  | mixed(Label, other_subject: Text)
+  | contradicted(Label, other_subject: Text)
   | unlabeled(subject: Text)
 
 pub data Delivery {
@@ -35,9 +35,9 @@ fn Delivery.add_message(edit self, bytes: [u8]) {
   @messages += 1
   match mail.read(bytes) {
     :part(label, chunks) => @add_chunks(label, chunks)
-    :mixed(label, other_subject) => {
+    :contradicted(label, other_subject) => {
       @casts.get_or_insert(label.cast, Cast.new()).announce(label.place)
-      @refuse(:mixed(label, other_subject))
+      @refuse(:contradicted(label, other_subject))
     }
     :unlabeled(subject) => @refuse(:unlabeled(subject))
     :unrelated => @unrelated_messages += 1

@@ -145,7 +145,7 @@ pub fn withdrawal_line(number: CastNumber, cast: Cast) -> Text {
 pub fn refusal_line(refusal: Refusal) -> Text {
   reason = match refusal.reason {
     :damaged(label, damage) => "{label_text(label)}: {damage.message()}"
-    :mixed(label, other) =>
+    :contradicted(label, other) =>
       "{label_text(label)}: it has another message in it, with the subject {json.quote(other)}"
     :unlabeled(subject) => "no clear \"cast C part K of N\" in the subject {json.quote(subject)}"
   }
