@@ -1,9 +1,6 @@
-// Gathers the parts of one cast, and decides whether it can be processed.
+// Gathers the parts of one cast, and finds which are missing or conflict.
 import json { Json }
-import ./cleaning { Cleaned }
-import ./mixed_layer { is_air }
 import ./parts { Ordinal, Part, Place }
-import ./profiles { Profile, Sample, SampleError }
 
 // `parts` has each different copy that passed its check, so a conflict is never settled by which
 // came first. `announced` is the largest total in any subject, even that of a damaged part.
@@ -74,63 +71,13 @@ pub fn Cast.total(self) -> Ordinal {
   @parts.map(part => part.place.total).max() else @announced
 }
 
-spec fn is_increasing(numbers: [Int]) -> Bool {
-  every j in 0..numbers.size {
-    every i in 0..j { numbers[i] < numbers[j] }
-  }
-}
-
-spec fn Cast.has_two_versions(self, number: Int) -> Bool {
-  any a in @parts {
-    any b in @parts {
-      a != b and a.place.number == number and b.place.number == number
-    }
-  }
-}
-
-spec fn Cast.has_number(self, number: Int) -> Bool {
-  any part in @parts { part.place.number == number }
-}
-
-// Every part from 1 to n is present exactly once, and they all agree on n.
-pub spec fn Cast.is_complete(self) -> Bool {
-  @agrees_on_total() and @has_every_number() and @has_one_version_each()
-}
-
-spec fn Cast.agrees_on_total(self) -> Bool {
-  every part in @parts { part.place.total == @total() }
-}
-
-spec fn Cast.has_every_number(self) -> Bool {
-  every number in 1..=@total() { @has_number(number) }
-}
-
-spec fn Cast.has_one_version_each(self) -> Bool {
-  every a in @parts {
-    every b in @parts { a == b or a.place.number != b.place.number }
-  }
-}
-
-pub spec fn Cast.includes(self, other: Cast) -> Bool {
-  every part in other.parts { @parts.has(part) }
-}
-
-// Any new part conflicts with a complete cast.
-pub proof fn complete_cast_cannot_grow(cast: Cast, grown: Cast) {
-  require cast.is_complete(), grown.is_complete(), grown.includes(cast)
-  claim cast.includes(grown)
-
-  prove cast.has_number(1)
-  prove every part in grown.parts { cast.has_number(part.place.number) }
-}
-
 pub fn Cast.is_whole(self) -> Bool {
   claim result == @is_complete()
 
   @parts_in_order() is not none
 }
 
-fn Cast.parts_in_order(self) -> List<Part>? {
+pub fn Cast.parts_in_order(self) -> List<Part>? {
   claim (result is not none) == @is_complete()
   claim if result is some(ordered) {
     ordered.size == @total()
@@ -164,282 +111,7 @@ fn Cast.parts_in_order(self) -> List<Part>? {
   ordered
 }
 
-// Why a cast is held. `line` counts from the first sample of the part.
-pub type Hold =
-  | incomplete
-  | repeated(part: Int, earlier: Int)
-  | bad_sample(part: Int, line: Int, error: SampleError)
-  | no_samples
-  | nothing_kept  // Cleaning left out every line.
-
-// Returns the parts in order, if the cast is complete and no chunk stands in for two of them.
-fn Cast.distinct_parts(self) -> List<Part> fails Hold {
-  claim if succeeds {
-    every part in @parts { result[part.place.number - 1] == part }
-  }
-
-  ordered = @parts_in_order() else fail Hold.incomplete
-  if first_repeat(ordered) is some((at, earlier)) { fail Hold.repeated(at + 1, earlier + 1) }
-  ordered
-}
-
-pub fn Cast.profile(self) -> Profile fails Hold {
-  claim (fails Hold.incomplete) == not @is_complete()
-
-  // Nobody gets a profile from a cast that has a hole in it, or two versions of a part.
-  claim if succeeds {
-    every part in @parts {
-      every number in 1..=part.place.total { @has_number(number) } and every other in @parts {
-        if other.place.number == part.place.number { other.text == part.text }
-      }
-    }
-  }
-
-  // Nor from a cast in which one chunk stands in for two parts.
-  claim if succeeds {
-    every a in @parts {
-      every b in @parts { a == b or a.text != b.text or a.text.is_empty() }
-    }
-  }
-
-  // Each sample is a line of one of the parts.
-  claim if succeeds {
-    every sample in result.samples {
-      any part in @parts { has_sample(part, sample) }
-    }
-  }
-
-  // No part or line is skipped: each is a sample, and the profile has one at its pressure.
-  claim if succeeds {
-    every part in @parts {
-      every line in part.text.lines() {
-        sample_in(line) is some(sent) and result.samples.any(kept => kept.pressure == sent.pressure)
-      }
-    }
-  }
-
-  // A complete cast is only held for a repeated chunk, for a line that isn't a sample, or for
-  // having no lines.
-  claim if fails Hold.repeated(number, earlier) {
-    earlier < number and any a in @parts {
-      any b in @parts {
-        a.place.number == number and b.place.number == earlier and repeats(a, b)
-      }
-    }
-  }
-
-  claim if fails Hold.bad_sample(number, line, _) {
-    any part in @parts { part.place.number == number and has_bad_line(part, line) }
-  }
-
-  claim if fails Hold.no_samples {
-    every part in @parts { part.text.lines().is_empty() }
-  }
-
-  claim never (fails Hold.nothing_kept)
-
-  ordered = @distinct_parts()
-  var samples = List<Sample>()
-  for at, part in ordered {
-    invariant every sample in samples {
-      any done in @parts { has_sample(done, sample) }
-    }
-
-    invariant every done in ordered[..at] {
-      every line in done.text.lines() { sample_in(line) is some(sent) and samples.has(sent) }
-    }
-
-    samples += samples_of(part)
-  }
-
-  profiles.stitch(samples) else fail Hold.no_samples
-}
-
-pub fn Cast.cleaned(self) -> Cleaned fails Hold {
-  claim (fails Hold.incomplete) == not @is_complete()
-
-  // Cleaning never hides a hole in a cast, two versions of a part, or a chunk that stands in for
-  // two.
-  claim if succeeds {
-    every part in @parts {
-      every number in 1..=part.place.total { @has_number(number) } and every other in @parts {
-        other == part or (other.place.number != part.place.number and not repeats(part, other))
-      }
-    }
-  }
-
-  // Each kept sample is a line of one of the parts, and the other lines are all counted.
-  claim if succeeds {
-    every sample in result.profile.samples {
-      any part in @parts { has_sample(part, sample) }
-    }
-  }
-
-  claim if succeeds {
-    @parts_in_order() is some(ordered) and result.line_count() == line_count(ordered)
-  }
-
-  claim if succeeds {
-    every part in @parts {
-      every line in part.text.lines() { has_three_columns(line) }
-    }
-  }
-
-  // A complete cast is only held for a repeated chunk, for a line without three columns, or for
-  // having no sample in the water.
-  claim if fails Hold.repeated(number, earlier) {
-    earlier < number and any a in @parts {
-      any b in @parts {
-        a.place.number == number and b.place.number == earlier and repeats(a, b)
-      }
-    }
-  }
-
-  claim if fails Hold.bad_sample(number, line, _) {
-    any part in @parts { part.place.number == number and has_broken_line(part, line) }
-  }
-
-  claim if fails Hold.no_samples or fails Hold.nothing_kept {
-    every part in @parts {
-      every line in part.text.lines() {
-        if sample_in(line) is some(sent) { is_air(sent) }
-      }
-    }
-  }
-
-  ordered = @distinct_parts()
-  var lines = List<Sample?>()
-  for at, part in ordered {
-    invariant lines.size == line_count(ordered[..at])
-    invariant every line in lines {
-      if line is some(sample) {
-        any done in @parts { has_sample(done, sample) }
-      }
-    }
-
-    invariant every done in ordered[..at] {
-      every line in done.text.lines() { has_three_columns(line) and lines.has(sample_in(line)) }
-    }
-
-    lines += lines_to_clean(part)
-  }
-
-  if lines.is_empty() { fail Hold.no_samples }
-  cleaning.clean(lines) else fail Hold.nothing_kept
-}
-
-spec fn line_count(ordered: [Part]) -> Int { ordered.sum(part => part.text.lines().size) }
-spec fn has_three_columns(line: Str) -> Bool { line.split(',').list().size == 3 }
-
-spec fn has_broken_line(part: Part, line: Int) -> Bool {
-  part.text.lines().get(line - 1) is some(text) and not has_three_columns(text)
-}
-
-// Returns each line's sample, or none for a line of three columns that has a bad value.
-fn lines_to_clean(part: Part) -> List<Sample?> fails Hold {
-  claim if succeeds {
-    result.size == part.text.lines().size and every i, line in part.text.lines() {
-      has_three_columns(line) and sample_in(line) == result[i]
-    }
-  }
-
-  claim if fails {
-    fails Hold.bad_sample(number, line, _)
-      and number == part.place.number
-      and has_broken_line(part, line)
-  }
-
-  var lines = List<Sample?>()
-  for index, line in part.text.lines() {
-    invariant lines.size == index
-
-    sample = Sample.parse(line) catch e {
-      if e is :not_three_values { fail Hold.bad_sample(part.place.number, index + 1, e) }
-      lines.push(none)
-      continue
-    }
-
-    lines.push(sample)
-  }
-
-  lines
-}
-
-spec fn repeats(part: Part, other: Part) -> Bool {
-  part.text == other.text and not part.text.is_empty()
-}
-
-spec fn has_no_repeat(ordered: [Part]) -> Bool {
-  every j in 0..ordered.size {
-    every i in 0..j { not repeats(ordered[j], ordered[i]) }
-  }
-}
-
-// Returns the positions of the first part that has an earlier one's samples, and of that one.
-fn first_repeat(ordered: [Part]) -> (Size, Size)? {
-  claim (result is none) == has_no_repeat(ordered)
-  claim if result is some((at, earlier)) {
-    earlier < at < ordered.size
-      and repeats(ordered[at], ordered[earlier])
-      and has_no_repeat(ordered[..at])
-  }
-
-  var positions = Map<Text, Size>()
-  for at, part in ordered {
-    invariant every text, i in positions { i < at and ordered[i].text == text }
-    invariant every done in ordered[..at] { done.text.is_empty() or positions.has(done.text) }
-
-    if part.text.is_empty() { continue }
-    if positions.get(part.text) is some(earlier) { return (at, earlier) }
-    positions[part.text] = at
-  }
-
-  none
-}
-
-spec fn sample_in(line: Str) -> Sample? {
-  if Sample.parse(line) returns sample { sample } else { none }
-}
-
-spec fn has_sample(part: Part, sample: Sample) -> Bool {
-  any line in part.text.lines() { sample_in(line) == sample }
-}
-
-spec fn has_bad_line(part: Part, line: Int) -> Bool {
-  part.text.lines().get(line - 1) is some(text) and sample_in(text) is none
-}
-
-fn samples_of(part: Part) -> List<Sample> fails Hold {
-  claim if succeeds {
-    result.size == part.text.lines().size
-      and every i, line in part.text.lines() { sample_in(line) == result[i] }
-  }
-
-  claim if fails {
-    fails Hold.bad_sample(number, line, _)
-      and number == part.place.number
-      and has_bad_line(part, line)
-  }
-
-  var samples = List<Sample>()
-  for index, line in part.text.lines() {
-    invariant samples.size == index
-
-    sample = Sample.parse(line) catch e { fail Hold.bad_sample(part.place.number, index + 1, e) }
-    samples.push(sample)
-  }
-
-  samples
-}
-
 pub data Span { first: Int, last: Int }
-
-// The spans are in order, and no two of them overlap or touch.
-spec fn are_apart(spans: [Span]) -> Bool {
-  every j in 0..spans.size {
-    every i in 0..j { spans[i].last + 1 < spans[j].first }
-  }
-}
 
 // These are spans, since a subject can announce more parts than any list could hold.
 pub fn Cast.missing(self) -> List<Span> {
@@ -514,4 +186,63 @@ fn gaps(numbers: [Int], total: Ordinal) -> List<Span> {
 
   if previous < total { spans.push(Span { first: previous + 1, last: total }) }
   spans
+}
+
+// The terms that claims about a cast use, and a lemma.
+
+// Every part from 1 to n is present exactly once, and they all agree on n.
+pub spec fn Cast.is_complete(self) -> Bool {
+  @agrees_on_total() and @has_every_number() and @has_one_version_each()
+}
+
+spec fn Cast.agrees_on_total(self) -> Bool {
+  every part in @parts { part.place.total == @total() }
+}
+
+spec fn Cast.has_every_number(self) -> Bool {
+  every number in 1..=@total() { @has_number(number) }
+}
+
+spec fn Cast.has_one_version_each(self) -> Bool {
+  every a in @parts {
+    every b in @parts { a == b or a.place.number != b.place.number }
+  }
+}
+
+pub spec fn Cast.has_number(self, number: Int) -> Bool {
+  any part in @parts { part.place.number == number }
+}
+
+spec fn Cast.has_two_versions(self, number: Int) -> Bool {
+  any a in @parts {
+    any b in @parts {
+      a != b and a.place.number == number and b.place.number == number
+    }
+  }
+}
+
+pub spec fn Cast.includes(self, other: Cast) -> Bool {
+  every part in other.parts { @parts.has(part) }
+}
+
+spec fn is_increasing(numbers: [Int]) -> Bool {
+  every j in 0..numbers.size {
+    every i in 0..j { numbers[i] < numbers[j] }
+  }
+}
+
+// The spans are in order, and no two of them overlap or touch.
+spec fn are_apart(spans: [Span]) -> Bool {
+  every j in 0..spans.size {
+    every i in 0..j { spans[i].last + 1 < spans[j].first }
+  }
+}
+
+// Any new part conflicts with a complete cast.
+pub proof fn complete_cast_cannot_grow(cast: Cast, grown: Cast) {
+  require cast.is_complete(), grown.is_complete(), grown.includes(cast)
+  claim cast.includes(grown)
+
+  prove cast.has_number(1)
+  prove every part in grown.parts { cast.has_number(part.place.number) }
 }

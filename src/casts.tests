@@ -1,40 +1,34 @@
 import crc
 import ./parts { Header }
+import ./processing
 
-fn part(number: Ordinal, total: Ordinal, text: Str = "5,20,35\n") -> Part {
+pub fn part(number: Ordinal, total: Ordinal, text: Str = "5,20,35\n") -> Part {
   header = Header { lines: text.count("\n"), crc32: crc.crc32(0, text) }
   Part.checked(Place { number, total }, header, text)
 }
 
-fn cast_of(received: [Part]) -> Cast {
+pub fn cast_of(received: [Part]) -> Cast {
   var cast = Cast.new()
   for each_part in received { _ = cast.add(each_part) }
   cast
 }
 
-test "parts are stitched by number, however they came" {
-  first = part(1, 2, "5,20,35\n10,19,35\n")
-  second = part(2, 2, "10,18,35\n15,17,35\n")
-  profile = cast_of([second, first, second]).profile()
-  expect profile.samples.map(sample => sample.temperature.to_int(:down)) == [20, 19, 17]
-}
-
 test "missing parts are listed as spans" {
   cast = cast_of([part(5, 9), part(2, 9)])
-  expect cast.profile() fails :incomplete
+  expect processing.profile(cast) fails :incomplete
   expect cast.missing().map(span => (span.first, span.last)) == [(1, 1), (3, 4), (6, 9)]
 }
 
 test "a huge total costs nothing" {
   most = Int.max_value()
   cast = cast_of([part(1, most), part(most, most)])
-  expect cast.profile() fails :incomplete
+  expect processing.profile(cast) fails :incomplete
   expect cast.missing() == [Span { first: 2, last: most - 1 }]
 }
 
 test "two versions of a part hold the cast, however often one of them is repeated" {
   cast = cast_of([part(1, 2), part(2, 2), part(2, 2, "6,20,35\n"), part(2, 2)])
-  expect cast.profile() fails :incomplete
+  expect processing.profile(cast) fails :incomplete
   expect cast.conflicting() == [2]
   expect cast.missing() == []
 }
@@ -47,7 +41,7 @@ test "each conflicting part is listed once, in order" {
 
 test "parts that disagree on the total hold the cast" {
   cast = cast_of([part(1, 2), part(2, 2), part(3, 3)])
-  expect cast.profile() fails :incomplete
+  expect processing.profile(cast) fails :incomplete
   expect cast.totals() == [2, 3]
 }
 
@@ -56,14 +50,5 @@ test "a damaged part's total is used only until an intact part comes" {
   cast.announce(Place { number: 1, total: 4 })
   expect cast.missing() == [Span { first: 1, last: 4 }]
   expect cast.add(part(1, 1))
-  expect cast.profile().samples.size == 1
-}
-
-test "a whole cast is still held if its samples can't be used" {
-  expect cast_of([part(1, 2), part(2, 2, "6,20,35\n7,-999,35\n")]).profile() fails :bad_sample(
-    2,
-    2,
-    :bad_temperature,
-  )
-  expect cast_of([part(1, 1, "")]).profile() fails :no_samples
+  expect processing.profile(cast).samples.size == 1
 }

@@ -1,23 +1,24 @@
 // The words that the scientist reads.
 import json
-import ./casts { Cast, Hold, Span }
+import ./casts { Cast, Span }
 import ./cleaning { Cleaned }
 import ./labels { CastNumber, Label }
 import ./mailbox { Delivery, Refusal }
 import ./mixed_layer { Criterion }
+import ./processing { Hold }
 import ./profiles { Profile, Sample }
 
 // The options that change what's printed about a cast. The store never sees them.
 pub data View { criterion: Criterion, is_cleaned: Bool }
 
 pub fn View.profile(self, cast: Cast) -> Profile fails Hold {
-  if @is_cleaned { cast.cleaned().profile } else { cast.profile() }
+  if @is_cleaned { processing.cleaned(cast).profile } else { processing.profile(cast) }
 }
 
 // Whether the cast is shown with a profile that cleaning gave it.
 pub fn View.cleans(self, cast: Cast) -> Bool {
   if not @is_cleaned { return false }
-  _ = cast.cleaned() catch _ { return false }
+  _ = processing.cleaned(cast) catch _ { return false }
   true
 }
 
@@ -28,11 +29,11 @@ pub fn cast_line(number: CastNumber, cast: Cast, view: View) -> Text {
 
 fn findings(cast: Cast, view: View) -> Text fails Hold {
   if view.is_cleaned {
-    cleaned = cast.cleaned()
+    cleaned = processing.cleaned(cast)
     return profile_text(cleaned.profile, view) + cleaning_text(cleaned)
   }
 
-  profile = cast.profile()
+  profile = processing.profile(cast)
   profile_text(profile, view) + repeats_text(profile)
 }
 

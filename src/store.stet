@@ -13,6 +13,7 @@ import json { Json }
 import ./casts { Cast }
 import ./labels { CastNumber }
 import ./parts { Ordinal }
+import ./processing
 import ./profiles { Profile }
 
 type Entry = held(Cast) | finished
@@ -57,7 +58,7 @@ spec fn is_archived(number: CastNumber, cast: Cast) -> Bool {
 // Whether this run has read the cast's archive, and no profile can be made from it.
 pub spec fn is_unusable(number: CastNumber) -> Bool {
   any Store.read_archive(_, asked) returned saved {
-    asked == number and not (saved.profile() succeeds)
+    asked == number and not (processing.profile(saved) succeeds)
   }
 }
 
@@ -197,7 +198,7 @@ pub fn Store.recheck(edit self, number: CastNumber) {
 
   if not @is_finished(number) { return }
   cast = @read_archive(number)
-  _ = cast.profile() catch _ {
+  _ = processing.profile(cast) catch _ {
     @pending.casts[number] = :held(cast)
     return
   }
@@ -226,12 +227,12 @@ pub fn Store.discard(edit self, number: CastNumber, part: Ordinal) -> Cast? {
 // Finishes the cast if it can be processed, and otherwise holds it.
 fn Store.put(edit self, number: CastNumber, cast: Cast) {
   claim @differs_only_in(old self, number)
-  claim if succeeds { @is_finished(number) == (cast.profile() succeeds) }
+  claim if succeeds { @is_finished(number) == (processing.profile(cast) succeeds) }
   claim if succeeds {
     @keeps(number, cast) or ((old self).is_finished(number) and @is_finished(number))
   }
 
-  profile = cast.profile() catch _ {
+  profile = processing.profile(cast) catch _ {
     @pending.casts[number] = :held(cast)
     return
   }
@@ -258,7 +259,7 @@ fn Store.ensure_pending_file(self) {
 }
 
 fn Store.save_finished(self, number: CastNumber, cast: Cast, profile: Profile) {
-  proved require cast.is_complete(), cast.profile() returns own and own == profile
+  proved require cast.is_complete(), processing.profile(cast) returns own and own == profile
   claim before io.save(path, bytes, _) {
     (path == @archive_path(number) and bytes == archive_text(number, cast).bytes)
       or (path == @profile_path(number) and bytes == profile.csv().bytes)

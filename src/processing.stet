@@ -1,0 +1,279 @@
+// Turns a cast's parts into a profile, as they were sent or cleaned, or says why the cast is held.
+import ./casts { Cast }
+import ./cleaning { Cleaned }
+import ./mixed_layer { is_air }
+import ./parts { Part }
+import ./profiles { Profile, Sample, SampleError }
+
+// Why a cast is held. `line` counts from the first sample of the part.
+pub type Hold =
+  | incomplete
+  | repeated(part: Int, earlier: Int)
+  | bad_sample(part: Int, line: Int, error: SampleError)
+  | no_samples
+  | nothing_kept  // Cleaning left out every line.
+
+// Returns the parts in order, if the cast is complete and no chunk stands in for two of them.
+fn distinct_parts(cast: Cast) -> List<Part> fails Hold {
+  claim if succeeds {
+    every part in cast.parts { result[part.place.number - 1] == part }
+  }
+
+  ordered = cast.parts_in_order() else fail Hold.incomplete
+  if first_repeat(ordered) is some((at, earlier)) { fail Hold.repeated(at + 1, earlier + 1) }
+  ordered
+}
+
+pub fn profile(cast: Cast) -> Profile fails Hold {
+  claim (fails Hold.incomplete) == not cast.is_complete()
+
+  // Nobody gets a profile from a cast that has a hole in it, or two versions of a part.
+  claim if succeeds {
+    every part in cast.parts {
+      every number in 1..=part.place.total { cast.has_number(number) }
+        and every other in cast.parts {
+          if other.place.number == part.place.number { other.text == part.text }
+        }
+    }
+  }
+
+  // Nor from a cast in which one chunk stands in for two parts.
+  claim if succeeds {
+    every a in cast.parts {
+      every b in cast.parts { a == b or a.text != b.text or a.text.is_empty() }
+    }
+  }
+
+  // Each sample is a line of one of the parts.
+  claim if succeeds {
+    every sample in result.samples {
+      any part in cast.parts { has_sample(part, sample) }
+    }
+  }
+
+  // No part or line is skipped: each is a sample, and the profile has one at its pressure.
+  claim if succeeds {
+    every part in cast.parts {
+      every line in part.text.lines() {
+        sample_in(line) is some(sent) and result.samples.any(kept => kept.pressure == sent.pressure)
+      }
+    }
+  }
+
+  // A complete cast is only held for a repeated chunk, for a line that isn't a sample, or for
+  // having no lines.
+  claim if fails Hold.repeated(number, earlier) {
+    earlier < number and any a in cast.parts {
+      any b in cast.parts {
+        a.place.number == number and b.place.number == earlier and repeats(a, b)
+      }
+    }
+  }
+
+  claim if fails Hold.bad_sample(number, line, _) {
+    any part in cast.parts { part.place.number == number and has_bad_line(part, line) }
+  }
+
+  claim if fails Hold.no_samples {
+    every part in cast.parts { part.text.lines().is_empty() }
+  }
+
+  claim never (fails Hold.nothing_kept)
+
+  ordered = distinct_parts(cast)
+  var samples = List<Sample>()
+  for at, part in ordered {
+    invariant every sample in samples {
+      any done in cast.parts { has_sample(done, sample) }
+    }
+
+    invariant every done in ordered[..at] {
+      every line in done.text.lines() { sample_in(line) is some(sent) and samples.has(sent) }
+    }
+
+    samples += samples_of(part)
+  }
+
+  profiles.stitch(samples) else fail Hold.no_samples
+}
+
+pub fn cleaned(cast: Cast) -> Cleaned fails Hold {
+  claim (fails Hold.incomplete) == not cast.is_complete()
+
+  // Cleaning never hides a hole in a cast, two versions of a part, or a chunk that stands in for
+  // two.
+  claim if succeeds {
+    every part in cast.parts {
+      every number in 1..=part.place.total { cast.has_number(number) }
+        and every other in cast.parts {
+          other == part or (other.place.number != part.place.number and not repeats(part, other))
+        }
+    }
+  }
+
+  // Each kept sample is a line of one of the parts, and the other lines are all counted.
+  claim if succeeds {
+    every sample in result.profile.samples {
+      any part in cast.parts { has_sample(part, sample) }
+    }
+  }
+
+  claim if succeeds {
+    cast.parts_in_order() is some(ordered) and result.line_count() == line_count(ordered)
+  }
+
+  claim if succeeds {
+    every part in cast.parts {
+      every line in part.text.lines() { has_three_columns(line) }
+    }
+  }
+
+  // A complete cast is only held for a repeated chunk, for a line without three columns, or for
+  // having no sample in the water.
+  claim if fails Hold.repeated(number, earlier) {
+    earlier < number and any a in cast.parts {
+      any b in cast.parts {
+        a.place.number == number and b.place.number == earlier and repeats(a, b)
+      }
+    }
+  }
+
+  claim if fails Hold.bad_sample(number, line, _) {
+    any part in cast.parts { part.place.number == number and has_broken_line(part, line) }
+  }
+
+  claim if fails Hold.no_samples or fails Hold.nothing_kept {
+    every part in cast.parts {
+      every line in part.text.lines() {
+        if sample_in(line) is some(sent) { is_air(sent) }
+      }
+    }
+  }
+
+  ordered = distinct_parts(cast)
+  var lines = List<Sample?>()
+  for at, part in ordered {
+    invariant lines.size == line_count(ordered[..at])
+    invariant every line in lines {
+      if line is some(sample) {
+        any done in cast.parts { has_sample(done, sample) }
+      }
+    }
+
+    invariant every done in ordered[..at] {
+      every line in done.text.lines() { has_three_columns(line) and lines.has(sample_in(line)) }
+    }
+
+    lines += lines_to_clean(part)
+  }
+
+  if lines.is_empty() { fail Hold.no_samples }
+  cleaning.clean(lines) else fail Hold.nothing_kept
+}
+
+// Returns each line's sample, or none for a line of three columns that has a bad value.
+fn lines_to_clean(part: Part) -> List<Sample?> fails Hold {
+  claim if succeeds {
+    result.size == part.text.lines().size and every i, line in part.text.lines() {
+      has_three_columns(line) and sample_in(line) == result[i]
+    }
+  }
+
+  claim if fails {
+    fails Hold.bad_sample(number, line, _)
+      and number == part.place.number
+      and has_broken_line(part, line)
+  }
+
+  var lines = List<Sample?>()
+  for index, line in part.text.lines() {
+    invariant lines.size == index
+
+    sample = Sample.parse(line) catch e {
+      if e is :not_three_values { fail Hold.bad_sample(part.place.number, index + 1, e) }
+      lines.push(none)
+      continue
+    }
+
+    lines.push(sample)
+  }
+
+  lines
+}
+
+// Returns the positions of the first part that has an earlier one's samples, and of that one.
+fn first_repeat(ordered: [Part]) -> (Size, Size)? {
+  claim (result is none) == has_no_repeat(ordered)
+  claim if result is some((at, earlier)) {
+    earlier < at < ordered.size
+      and repeats(ordered[at], ordered[earlier])
+      and has_no_repeat(ordered[..at])
+  }
+
+  var positions = Map<Text, Size>()
+  for at, part in ordered {
+    invariant every text, i in positions { i < at and ordered[i].text == text }
+    invariant every done in ordered[..at] { done.text.is_empty() or positions.has(done.text) }
+
+    if part.text.is_empty() { continue }
+    if positions.get(part.text) is some(earlier) { return (at, earlier) }
+    positions[part.text] = at
+  }
+
+  none
+}
+
+fn samples_of(part: Part) -> List<Sample> fails Hold {
+  claim if succeeds {
+    result.size == part.text.lines().size
+      and every i, line in part.text.lines() { sample_in(line) == result[i] }
+  }
+
+  claim if fails {
+    fails Hold.bad_sample(number, line, _)
+      and number == part.place.number
+      and has_bad_line(part, line)
+  }
+
+  var samples = List<Sample>()
+  for index, line in part.text.lines() {
+    invariant samples.size == index
+
+    sample = Sample.parse(line) catch e { fail Hold.bad_sample(part.place.number, index + 1, e) }
+    samples.push(sample)
+  }
+
+  samples
+}
+
+// The terms that the claims above use.
+
+spec fn line_count(ordered: [Part]) -> Int { ordered.sum(part => part.text.lines().size) }
+
+spec fn has_three_columns(line: Str) -> Bool { line.split(',').list().size == 3 }
+
+spec fn has_broken_line(part: Part, line: Int) -> Bool {
+  part.text.lines().get(line - 1) is some(text) and not has_three_columns(text)
+}
+
+spec fn repeats(part: Part, other: Part) -> Bool {
+  part.text == other.text and not part.text.is_empty()
+}
+
+spec fn has_no_repeat(ordered: [Part]) -> Bool {
+  every j in 0..ordered.size {
+    every i in 0..j { not repeats(ordered[j], ordered[i]) }
+  }
+}
+
+spec fn sample_in(line: Str) -> Sample? {
+  if Sample.parse(line) returns sample { sample } else { none }
+}
+
+spec fn has_sample(part: Part, sample: Sample) -> Bool {
+  any line in part.text.lines() { sample_in(line) == sample }
+}
+
+spec fn has_bad_line(part: Part, line: Int) -> Bool {
+  part.text.lines().get(line - 1) is some(text) and sample_in(text) is none
+}
