@@ -13,17 +13,6 @@ pub type Hold =
   | no_samples
   | nothing_kept  // Cleaning left out every line.
 
-// Returns the parts in order, if the cast is complete and no chunk stands in for two of them.
-fn distinct_parts(cast: Cast) -> List<Part> fails Hold {
-  claim if succeeds {
-    every part in cast.parts { result[part.place.number - 1] == part }
-  }
-
-  ordered = cast.parts_in_order() else fail Hold.incomplete
-  if first_repeat(ordered) is some((at, earlier)) { fail Hold.repeated(at + 1, earlier + 1) }
-  ordered
-}
-
 pub fn profile(cast: Cast) -> Profile fails Hold {
   claim (fails Hold.incomplete) == not cast.is_complete()
 
@@ -62,16 +51,11 @@ pub fn profile(cast: Cast) -> Profile fails Hold {
 
   // A complete cast is only held for a repeated chunk, for a line that isn't a sample, or for
   // having no lines.
-  claim if fails Hold.repeated(number, earlier) {
-    earlier < number and any a in cast.parts {
-      any b in cast.parts {
-        a.place.number == number and b.place.number == earlier and repeats(a, b)
-      }
-    }
-  }
-
+  claim if fails Hold.repeated(number, earlier) { repeats_earlier(cast, number, earlier) }
   claim if fails Hold.bad_sample(number, line, _) {
-    any part in cast.parts { part.place.number == number and has_bad_line(part, line) }
+    any part in cast.parts {
+      part.place.number == number and is_held_for(part, line, :holds_cast)
+    }
   }
 
   claim if fails Hold.no_samples {
@@ -80,21 +64,8 @@ pub fn profile(cast: Cast) -> Profile fails Hold {
 
   claim never (fails Hold.nothing_kept)
 
-  ordered = distinct_parts(cast)
-  var samples = List<Sample>()
-  for at, part in ordered {
-    invariant every sample in samples {
-      any done in cast.parts { has_sample(done, sample) }
-    }
-
-    invariant every done in ordered[..at] {
-      every line in done.text.lines() { sample_in(line) is some(sent) and samples.has(sent) }
-    }
-
-    samples += samples_of(part)
-  }
-
-  profiles.stitch(samples) else fail Hold.no_samples
+  lines = lines_of_cast(cast, :holds_cast)
+  profiles.stitch(lines.filter_map(line => line)) else fail Hold.no_samples
 }
 
 pub fn cleaned(cast: Cast) -> Cleaned fails Hold {
@@ -130,16 +101,11 @@ pub fn cleaned(cast: Cast) -> Cleaned fails Hold {
 
   // A complete cast is only held for a repeated chunk, for a line without three columns, or for
   // having no sample in the water.
-  claim if fails Hold.repeated(number, earlier) {
-    earlier < number and any a in cast.parts {
-      any b in cast.parts {
-        a.place.number == number and b.place.number == earlier and repeats(a, b)
-      }
-    }
-  }
-
+  claim if fails Hold.repeated(number, earlier) { repeats_earlier(cast, number, earlier) }
   claim if fails Hold.bad_sample(number, line, _) {
-    any part in cast.parts { part.place.number == number and has_broken_line(part, line) }
+    any part in cast.parts {
+      part.place.number == number and is_held_for(part, line, :is_left_out)
+    }
   }
 
   claim if fails Hold.no_samples or fails Hold.nothing_kept {
@@ -150,6 +116,16 @@ pub fn cleaned(cast: Cast) -> Cleaned fails Hold {
     }
   }
 
+  lines = lines_of_cast(cast, :is_left_out)
+  if lines.is_empty() { fail Hold.no_samples }
+  cleaning.clean(lines) else fail Hold.nothing_kept
+}
+
+// What becomes of a line that has three columns, but a bad value in one of them.
+type BadValue = holds_cast | is_left_out
+
+// Returns each line's sample in the order that they were sent, or none for one that's left out.
+fn lines_of_cast(cast: Cast, bad_value: BadValue) -> List<Sample?> fails Hold {
   ordered = distinct_parts(cast)
   var lines = List<Sample?>()
   for at, part in ordered {
@@ -161,28 +137,26 @@ pub fn cleaned(cast: Cast) -> Cleaned fails Hold {
     }
 
     invariant every done in ordered[..at] {
-      every line in done.text.lines() { has_three_columns(line) and lines.has(sample_in(line)) }
+      every line in done.text.lines() { is_allowed(line, bad_value) and lines.has(sample_in(line)) }
     }
 
-    lines += lines_to_clean(part)
+    lines += lines_of_part(part, bad_value)
   }
 
-  if lines.is_empty() { fail Hold.no_samples }
-  cleaning.clean(lines) else fail Hold.nothing_kept
+  lines
 }
 
-// Returns each line's sample, or none for a line of three columns that has a bad value.
-fn lines_to_clean(part: Part) -> List<Sample?> fails Hold {
+fn lines_of_part(part: Part, bad_value: BadValue) -> List<Sample?> fails Hold {
   claim if succeeds {
     result.size == part.text.lines().size and every i, line in part.text.lines() {
-      has_three_columns(line) and sample_in(line) == result[i]
+      is_allowed(line, bad_value) and sample_in(line) == result[i]
     }
   }
 
   claim if fails {
     fails Hold.bad_sample(number, line, _)
       and number == part.place.number
-      and has_broken_line(part, line)
+      and is_held_for(part, line, bad_value)
   }
 
   var lines = List<Sample?>()
@@ -190,7 +164,10 @@ fn lines_to_clean(part: Part) -> List<Sample?> fails Hold {
     invariant lines.size == index
 
     sample = Sample.parse(line) catch e {
-      if e is :not_three_values { fail Hold.bad_sample(part.place.number, index + 1, e) }
+      if bad_value is :holds_cast or e is :not_three_values {
+        fail Hold.bad_sample(part.place.number, index + 1, e)
+      }
+
       lines.push(none)
       continue
     }
@@ -199,6 +176,17 @@ fn lines_to_clean(part: Part) -> List<Sample?> fails Hold {
   }
 
   lines
+}
+
+// Returns the parts in order, if the cast is complete and no chunk stands in for two of them.
+fn distinct_parts(cast: Cast) -> List<Part> fails Hold {
+  claim if succeeds {
+    every part in cast.parts { result[part.place.number - 1] == part }
+  }
+
+  ordered = cast.parts_in_order() else fail Hold.incomplete
+  if first_repeat(ordered) is some((at, earlier)) { fail Hold.repeated(at + 1, earlier + 1) }
+  ordered
 }
 
 // Returns the positions of the first part that has an earlier one's samples, and of that one.
@@ -223,48 +211,7 @@ fn first_repeat(ordered: [Part]) -> (Size, Size)? {
   none
 }
 
-fn samples_of(part: Part) -> List<Sample> fails Hold {
-  claim if succeeds {
-    result.size == part.text.lines().size
-      and every i, line in part.text.lines() { sample_in(line) == result[i] }
-  }
-
-  claim if fails {
-    fails Hold.bad_sample(number, line, _)
-      and number == part.place.number
-      and has_bad_line(part, line)
-  }
-
-  var samples = List<Sample>()
-  for index, line in part.text.lines() {
-    invariant samples.size == index
-
-    sample = Sample.parse(line) catch e { fail Hold.bad_sample(part.place.number, index + 1, e) }
-    samples.push(sample)
-  }
-
-  samples
-}
-
 // The terms that the claims above use.
-
-spec fn line_count(ordered: [Part]) -> Int { ordered.sum(part => part.text.lines().size) }
-
-spec fn has_three_columns(line: Str) -> Bool { line.split(',').list().size == 3 }
-
-spec fn has_broken_line(part: Part, line: Int) -> Bool {
-  part.text.lines().get(line - 1) is some(text) and not has_three_columns(text)
-}
-
-spec fn repeats(part: Part, other: Part) -> Bool {
-  part.text == other.text and not part.text.is_empty()
-}
-
-spec fn has_no_repeat(ordered: [Part]) -> Bool {
-  every j in 0..ordered.size {
-    every i in 0..j { not repeats(ordered[j], ordered[i]) }
-  }
-}
 
 spec fn sample_in(line: Str) -> Sample? {
   if Sample.parse(line) returns sample { sample } else { none }
@@ -274,6 +221,36 @@ spec fn has_sample(part: Part, sample: Sample) -> Bool {
   any line in part.text.lines() { sample_in(line) == sample }
 }
 
-spec fn has_bad_line(part: Part, line: Int) -> Bool {
-  part.text.lines().get(line - 1) is some(text) and sample_in(text) is none
+spec fn has_three_columns(line: Str) -> Bool { line.split(',').list().size == 3 }
+
+spec fn is_allowed(line: Str, bad_value: BadValue) -> Bool {
+  match bad_value {
+    :holds_cast => sample_in(line) is not none
+    :is_left_out => has_three_columns(line)
+  }
+}
+
+// `line` counts from 1.
+spec fn is_held_for(part: Part, line: Int, bad_value: BadValue) -> Bool {
+  part.text.lines().get(line - 1) is some(text) and not is_allowed(text, bad_value)
+}
+
+spec fn line_count(ordered: [Part]) -> Int { ordered.sum(part => part.text.lines().size) }
+
+spec fn repeats(part: Part, other: Part) -> Bool {
+  part.text == other.text and not part.text.is_empty()
+}
+
+spec fn repeats_earlier(cast: Cast, number: Int, earlier: Int) -> Bool {
+  earlier < number and any a in cast.parts {
+    any b in cast.parts {
+      a.place.number == number and b.place.number == earlier and repeats(a, b)
+    }
+  }
+}
+
+spec fn has_no_repeat(ordered: [Part]) -> Bool {
+  every j in 0..ordered.size {
+    every i in 0..j { not repeats(ordered[j], ordered[i]) }
+  }
 }
