@@ -1,6 +1,5 @@
 // Leaves out the samples of a raw cast that aren't part of its steady way down.
-import ./mixed_layer { is_air }
-import ./profiles { Profile, Sample, is_descending }
+import ./profiles { Profile, Sample, is_air, is_descending }
 import ./seawater { Decibars, Density }
 
 pub type Step = bad | air | upcast | soak | heave | spike

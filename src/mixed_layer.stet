@@ -1,5 +1,5 @@
 // Finds the bottom of the mixed layer in a profile.
-import ./profiles { Profile, Sample }
+import ./profiles { Profile, Sample, is_air }
 import ./seawater { Decibars, Density, Pressure }
 
 pub type Threshold = Density where it > 0
@@ -34,8 +34,6 @@ pub type MixedLayer =
   | not_reached(reference: Sample)          // The cast ends before the water is dense enough.
   | starts_too_deep
   | only_air  // There are samples near the surface, but none is in the water.
-
-pub spec fn is_air(sample: Sample) -> Bool { sample.pressure < 1 and sample.salinity < 2 }
 
 spec fn is_too_deep(sample: Sample, criterion: Criterion) -> Bool {
   criterion.near_surface is :down_to(limit) and sample.pressure > limit

@@ -1,9 +1,8 @@
 // Turns a cast's parts into a profile, as they were sent or cleaned, or says why the cast is held.
 import ./casts { Cast }
 import ./cleaning { Cleaned }
-import ./mixed_layer { is_air }
 import ./parts { Part }
-import ./profiles { Profile, Sample, SampleError }
+import ./profiles { Profile, Sample, SampleError, is_air }
 
 // Why a cast is held. `line` counts from the first sample of the part.
 pub type Hold =

@@ -64,15 +64,21 @@ fn parse_rounded<D: Decimal>(text: Str, if_flagged: SampleError) -> D? {
 
 pub fn Sample.depth(self) -> Meters { seawater.depth(@pressure) }
 pub fn Sample.density(self) -> Density { seawater.sigma_theta(@pressure, @temperature, @salinity) }
-pub fn Sample.is_in_water(self) -> Bool { @pressure >= 1 or @salinity >= 2 }
 
-// `left_out` counts the samples that had the same pressure as an earlier one.
-pub type Profile { pub readonly samples: List<Sample>, pub readonly left_out: Int }
+pub spec fn is_air(sample: Sample) -> Bool { sample.pressure < 1 and sample.salinity < 2 }
+
+pub fn Sample.is_in_water(self) -> Bool {
+  claim result == not is_air(self)
+
+  @pressure >= 1 or @salinity >= 2
+}
+
+// `repeats` counts the samples that were dropped for having the same pressure as an earlier one.
+pub type Profile { pub readonly samples: List<Sample>, pub readonly repeats: Int }
   claim @samples.size > 0
-  claim every i in 0..@samples.size {
-    every j in i + 1..@samples.size { @samples[i].pressure < @samples[j].pressure }
-  }
+  claim is_descending(@samples)
 
+// Each sample is deeper than all before it.
 pub spec fn is_descending(samples: [Sample]) -> Bool {
   every j in 0..samples.size {
     every i in 0..j { samples[i].pressure < samples[j].pressure }
@@ -82,7 +88,7 @@ pub spec fn is_descending(samples: [Sample]) -> Bool {
 pub fn Profile.of(take samples: List<Sample>) -> Profile {
   proved require samples.size > 0, is_descending(samples)
 
-  Profile { samples, left_out: 0 }
+  Profile { samples, repeats: 0 }
 }
 
 // Puts the samples in order, and keeps the first that was sent at each pressure.
@@ -107,12 +113,12 @@ pub fn stitch(sent: [Sample]) -> Profile? {
     }
   }
 
-  claim if result is some(profile) { profile.samples.size + profile.left_out == sent.size }
+  claim if result is some(profile) { profile.samples.size + profile.repeats == sent.size }
 
   if sent.is_empty() { return none }
   var samples = sent.sorted_by(sample => sample.pressure.units)
   samples.dedup_by(sample => sample.pressure.units)
-  Profile { left_out: sent.size - samples.size, samples }
+  Profile { repeats: sent.size - samples.size, samples }
 }
 
 pub fn Profile.top(self) -> Sample { @samples[0] }

@@ -85,7 +85,7 @@ test "a profile has the first sample that was sent at each pressure" (
 
   if stitch(sent) is some(profile) {
     expect profile.samples == expected
-    expect profile.left_out == sent.size - expected.size
+    expect profile.repeats == sent.size - expected.size
   } else {
     expect sent.is_empty()
   }

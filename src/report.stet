@@ -74,8 +74,8 @@ fn extent(profile: Profile) -> Text {
 }
 
 fn repeats_text(profile: Profile) -> Text {
-  if profile.left_out == 0 { return "" }
-  "; {profile.left_out.with_commas()} left out for repeating a pressure"
+  if profile.repeats == 0 { return "" }
+  "; {profile.repeats.with_commas()} left out for repeating a pressure"
 }
 
 fn cleaning_text(cleaned: Cleaned) -> Text {
