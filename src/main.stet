@@ -117,8 +117,9 @@ fn read_mailbox(folder: Path, file: Path?, view: View) -> Text {
 
     (cast, added) = store.add(number, delivery.casts.get(number) else Cast.new())
     new_parts += added
-    if delivery.casts.has(number) or not view.cleans(cast) {
-      lines[number] = report.cast_line(number, cast, view)
+    finding = view.finding(cast)
+    if delivery.casts.has(number) or finding is not :cleaned(_) {
+      lines[number] = view.cast_line(number, finding)
     }
   }
 
@@ -151,7 +152,7 @@ fn status(folder: Path, view: View) -> Outcome {
       continue
     }
 
-    output.add(report.cast_line(number, cast, view))
+    output.add(view.cast_line(number, view.finding(cast)))
   }
 
   Outcome { output, exit_code }
@@ -164,13 +165,11 @@ fn profile_csv(folder: Path, number: CastNumber, view: View) -> Text {
   store = Store.open(folder)
   if not store.numbers().has(number) { fail error.other("cast {number} is unknown") }
 
-  cast = store.cast(number)
-  profile = view.profile(cast) catch hold {
-    reason = report.hold_reason(cast, hold)
-    fail error.other("cast {number} is held: {system.unquoted_line(reason)}")
+  match view.finding(store.cast(number)) {
+    :held(reason) => fail error.other("cast {number} is held: {system.unquoted_line(reason)}")
+    :stitched(profile) => profile.csv()
+    :cleaned(cleaned) => cleaned.profile.csv()
   }
-
-  profile.csv()
 }
 
 fn discard(folder: Path, number: CastNumber, part: Ordinal?, view: View) -> Text {
@@ -201,7 +200,7 @@ fn discard(folder: Path, number: CastNumber, part: Ordinal?, view: View) -> Text
   cast = store.discard(number, part_number)
     else fail error.other("cast {number} has no part {part_number}")
   store.commit()
-  report.cast_line(number, cast, view)
+  view.cast_line(number, view.finding(cast))
 }
 
 // Returns the exit code.

@@ -11,40 +11,50 @@ import ./profiles { Profile, Sample }
 // The options that change what's printed about a cast. The store never sees them.
 pub data View { criterion: Criterion, is_cleaned: Bool }
 
-pub fn View.profile(self, cast: Cast) -> Profile fails Hold {
-  if @is_cleaned { processing.cleaned(cast).profile } else { processing.profile(cast) }
+// What a view makes of a cast.
+pub type Finding = held(reason: Text) | stitched(Profile) | cleaned(Cleaned)
+
+pub fn View.finding(self, cast: Cast) -> Finding {
+  {
+    if @is_cleaned {
+      :cleaned(processing.cleaned(cast))
+    } else {
+      :stitched(processing.profile(cast))
+    }
+  } catch hold {
+    :held(hold_reason(cast, hold))
+  }
 }
 
-// Whether the cast is shown with a profile that cleaning gave it.
-pub fn View.cleans(self, cast: Cast) -> Bool {
-  if not @is_cleaned { return false }
-  _ = processing.cleaned(cast) catch _ { return false }
-  true
-}
-
-pub fn cast_line(number: CastNumber, cast: Cast, view: View) -> Text {
-  text = findings(cast, view) catch hold { "held: {hold_reason(cast, hold)}" }
-  "cast {number}: {text}\n"
-}
-
-fn findings(cast: Cast, view: View) -> Text fails Hold {
-  if view.is_cleaned {
-    cleaned = processing.cleaned(cast)
-    return profile_text(cleaned.profile, view) + cleaning_text(cleaned)
+pub fn View.cast_line(self, number: CastNumber, finding: Finding) -> Text {
+  text = match finding {
+    :held(reason) => "held: {reason}"
+    :stitched(profile) => stitched_text(profile, @criterion)
+    :cleaned(cleaned) => cleaned_text(cleaned, @criterion)
   }
 
-  profile = processing.profile(cast)
-  profile_text(profile, view) + repeats_text(profile)
-}
-
-fn profile_text(profile: Profile, view: View) -> Text {
-  "{mixed_layer_text(profile, view)}; {extent(profile)}"
+  "cast {number}: {text}\n"
 }
 
 pub fn unreadable_line(number: CastNumber) -> Text { "cast {number}: its archive can't be read\n" }
 
-fn mixed_layer_text(profile: Profile, view: View) -> Text {
-  criterion = view.criterion
+fn stitched_text(profile: Profile, criterion: Criterion) -> Text {
+  layer = mixed_layer_text(profile, criterion, base => "{base.depth()}")
+  "{layer}; {extent(profile)}{repeats_text(profile)}"
+}
+
+fn cleaned_text(cleaned: Cleaned, criterion: Criterion) -> Text {
+  profile = cleaned.profile
+  layer = mixed_layer_text(profile, criterion, base => depth_or_gap(profile, base))
+  "{layer}; {extent(profile)}{left_out_text(cleaned)}"
+}
+
+// `depth_text` words the depth of the layer's base.
+fn mixed_layer_text(
+  profile: Profile,
+  criterion: Criterion,
+  depth_text: fn(Sample) -> Text,
+) -> Text {
   rise = "+{criterion.threshold.text().without_trailing_zeros()} kg/m3"
   searched = match criterion.near_surface {
     :top => "the cast"
@@ -53,19 +63,16 @@ fn mixed_layer_text(profile: Profile, view: View) -> Text {
 
   match mixed_layer.find(profile, criterion) {
     :found(base, reference) =>
-      "mixed-layer depth {depth_text(profile, base, view)} m ({rise} from {reference.depth()} m)"
+      "mixed-layer depth {depth_text(base)} m ({rise} from {reference.depth()} m)"
     :not_reached(reference) => "no mixed-layer depth (never {rise} from {reference.depth()} m)"
     :starts_too_deep => "no mixed-layer depth (no sample in {searched})"
     :only_air => "no mixed-layer depth (only readings in the air in {searched})"
   }
 }
 
-fn depth_text(profile: Profile, base: Sample, view: View) -> Text {
-  if view.is_cleaned and mixed_layer.gap_top(profile, base) is some(above) {
-    return "between {above.depth()} and {base.depth()}"
-  }
-
-  "{base.depth()}"
+fn depth_or_gap(profile: Profile, base: Sample) -> Text {
+  above = mixed_layer.gap_top(profile, base) else return "{base.depth()}"
+  "between {above.depth()} and {base.depth()}"
 }
 
 fn extent(profile: Profile) -> Text {
@@ -78,14 +85,14 @@ fn repeats_text(profile: Profile) -> Text {
   "; {profile.repeats.with_commas()} left out for repeating a pressure"
 }
 
-fn cleaning_text(cleaned: Cleaned) -> Text {
+fn left_out_text(cleaned: Cleaned) -> Text {
   counts = cleaned.left_out
     .filter(left_out => left_out.count > 0)
     .map(left_out => "{left_out.count.with_commas()} {left_out.step.name}")
   if counts.is_empty() { "" } else { "; left out {counts.join(", ")}" }
 }
 
-pub fn hold_reason(cast: Cast, hold: Hold) -> Text {
+fn hold_reason(cast: Cast, hold: Hold) -> Text {
   match hold {
     :incomplete => faults(cast).join("; ")
     :repeated(part, earlier) => "part {part} has the same samples as part {earlier}"
