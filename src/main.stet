@@ -5,10 +5,10 @@ import io
 import system
 import ./casts { Cast }
 import ./labels { CastNumber }
-import ./mailbox
+import ./mailbox { Delivery }
 import ./mixed_layer { Criterion, NearSurface, Threshold }
 import ./parts { Ordinal }
-import ./report { View }
+import ./report { Finding, View }
 import ./store { LostArchive, Store, Unreadable }
 
 // Reassembles the casts that a ship sent as emails, and finds their mixed-layer depths.
@@ -98,50 +98,85 @@ fn read_mailbox(folder: Path, file: Path?, view: View) -> Text {
   for refusal in delivery.refusals { io.print_error(report.refusal_line(refusal)) }
 
   io.make_folders(folder)
-  var store = Store.open(folder), new_parts = 0, lines = Map<CastNumber, Text>()
-  numbers = Set.of(delivery.casts.keys() + store.held_numbers()).into_list().sorted()
-  finished = numbers.filter(number => store.is_finished(number))
+  var cruise = Store.open(folder), lines = Map<CastNumber, Text>()
+  were_finished = finished_casts(cruise, delivery)
+  new_parts = add_delivery(edit cruise, delivery, (number, cast) => {
+    finding = view.finding(cast)
+    if is_listed(number, finding, delivery) { lines[number] = view.cast_line(number, finding) }
+  })
 
-  // The finished casts go first, so that a damaged archive stops the run before it finishes others.
-  in_turn = Set.of(finished + numbers)
-  spec opened = store
-  for number in in_turn {
-    invariant every other: CastNumber { store.has_lost_nothing(opened, other) }
+  cruise.commit()
+  report_withdrawals(cruise, were_finished)
+  io.print_error(report.summary_line(delivery, new_parts))
+  lines.keys().sorted().map(number => lines[number]).join("")
+}
+
+// The casts that the delivery mentions, and that the folder has as finished.
+fn finished_casts(cruise: Store, delivery: Delivery) -> List<CastNumber> {
+  delivery.casts.keys().filter(number => cruise.is_finished(number)).sorted()
+}
+
+// Every cast that the delivery mentions or the folder holds, once each. The finished ones go first,
+// so that a damaged archive stops the run before it finishes others.
+fn casts_in_turn(cruise: Store, delivery: Delivery) -> Set<CastNumber> {
+  numbers = (delivery.casts.keys() + cruise.held_numbers()).sorted()
+
+  // A set keeps its items in the order that they were first added.
+  Set.of(finished_casts(cruise, delivery) + numbers)
+}
+
+// Calls `on_added` with each cast as it then stands. Returns how many parts were new.
+fn add_delivery(edit cruise: Store, delivery: Delivery, on_added: fn(CastNumber, Cast)) -> Int {
+  claim if succeeds {
+    every number, arrived in delivery.casts { cruise.keeps(number, arrived) }
+  }
+
+  claim if succeeds {
+    every number: CastNumber { cruise.has_lost_nothing(old cruise, number) }
+  }
+
+  var new_parts = 0
+  numbers = casts_in_turn(cruise, delivery)
+  for number in numbers {
+    invariant every other: CastNumber { cruise.has_lost_nothing(old cruise, other) }
     invariant every other: CastNumber {
-      if _rest.has(other) { store.has_same_entry(opened, other) }
+      if _rest.has(other) { cruise.has_same_entry(old cruise, other) }
     }
 
     invariant every other, arrived in delivery.casts {
-      _rest.has(other) or store.keeps(other, arrived)
+      _rest.has(other) or cruise.keeps(other, arrived)
     }
 
-    (cast, added) = store.add(number, delivery.casts.get(number) else Cast.new())
+    (cast, added) = cruise.add(number, delivery.casts.get(number) else Cast.new())
     new_parts += added
-    finding = view.finding(cast)
-    if delivery.casts.has(number) or finding is not :cleaned(_) {
-      lines[number] = view.cast_line(number, finding)
-    }
+    on_added(number, cast)
   }
 
-  store.commit()
-  for number in finished {
-    if not store.is_finished(number) {
-      io.print_error(report.withdrawal_line(number, store.cast(number)))
+  new_parts
+}
+
+// A held cast is listed on every run, unless cleaning gives it a profile. Then it's only listed if
+// the mail mentions it.
+fn is_listed(number: CastNumber, finding: Finding, delivery: Delivery) -> Bool {
+  delivery.casts.has(number) or finding is not :cleaned(_)
+}
+
+fn report_withdrawals(cruise: Store, were_finished: [CastNumber]) {
+  for number in were_finished {
+    if not cruise.is_finished(number) {
+      io.print_error(report.withdrawal_line(number, cruise.cast(number)))
     }
   }
-
-  io.print_error(report.summary_line(delivery, new_parts))
-  numbers.filter_map(number => lines.get(number)).join("")
 }
 
 fn status(folder: Path, view: View) -> Outcome {
   // Once the folder is open, no cast can stop the report.
   claim if fails { Store.open never returned _ }
 
-  store = Store.open(folder)
+  cruise = Store.open(folder)
   var output = "", exit_code: u8 = 0
-  for number in store.numbers().sorted() {
-    cast = store.cast(number) catch e {
+  for number in cruise.numbers().sorted() {
+    cast = cruise.cast(number) catch e {
       cause = match e {
         LostArchive(lost) => lost.cause
         Unreadable(unreadable) => unreadable
@@ -162,10 +197,10 @@ fn profile_csv(folder: Path, number: CastNumber, view: View) -> Text {
   // It changes no file.
   claim never uses files except [files.read, io.lock, io.sync]
 
-  store = Store.open(folder)
-  if not store.numbers().has(number) { fail error.other("cast {number} is unknown") }
+  cruise = Store.open(folder)
+  if not cruise.numbers().has(number) { fail error.other("cast {number} is unknown") }
 
-  match view.finding(store.cast(number)) {
+  match view.finding(cruise.cast(number)) {
     :held(reason) => fail error.other("cast {number} is held: {system.unquoted_line(reason)}")
     :stitched(profile) => profile.csv()
     :cleaned(cleaned) => cleaned.profile.csv()
@@ -186,20 +221,20 @@ fn discard(folder: Path, number: CastNumber, part: Ordinal?, view: View) -> Text
     }
   }
 
-  var store = Store.open(folder), is_lost = false
-  store.recheck(number) catch LostArchive(_) { is_lost = true }
-  can_discard = store.held_numbers().has(number) or (is_lost and part is none)
+  var cruise = Store.open(folder), has_lost_archive = false
+  cruise.recheck(number) catch LostArchive(_) { has_lost_archive = true }
+  can_discard = cruise.held_numbers().has(number) or (has_lost_archive and part is none)
   if not can_discard { fail error.other("cast {number} isn't held") }
 
   part_number = part else {
-    store.forget(number)
-    store.commit()
+    cruise.forget(number)
+    cruise.commit()
     return "cast {number}: discarded\n"
   }
 
-  cast = store.discard(number, part_number)
+  cast = cruise.discard(number, part_number)
     else fail error.other("cast {number} has no part {part_number}")
-  store.commit()
+  cruise.commit()
   view.cast_line(number, view.finding(cast))
 }
 
