@@ -13,17 +13,17 @@ pub spec fn Cleaned.line_count(self) -> Int {
   @profile.samples.size + @left_out.sum(left_out => left_out.count)
 }
 
-// `lines` are in the order that they were sent, with none for each that has a bad value. Returns
-// none if no sample is kept.
-pub fn clean(lines: [Sample?]) -> Cleaned? {
-  claim (result is none) == every line in lines { not (line is some(sent) and not is_air(sent)) }
+// `measured` is in the order that it was sent, and `bad` counts the lines that had a bad value.
+// Returns none if no sample is kept.
+pub fn clean(measured: [Sample], bad: Size) -> Cleaned? {
+  claim (result is none) == every sent in measured { is_air(sent) }
 
   // A line is kept unchanged, or else it's counted once.
   claim if result is some(cleaned) {
-    every sample in cleaned.profile.samples { lines.has(sample) and not is_air(sample) }
+    every sample in cleaned.profile.samples { measured.has(sample) and not is_air(sample) }
   }
 
-  claim if result is some(cleaned) { cleaned.line_count() == lines.size }
+  claim if result is some(cleaned) { cleaned.line_count() == measured.size + bad }
   claim if result is some(cleaned) {
     cleaned.left_out.size == Step.all.size and every at, left_out in cleaned.left_out {
       Int(left_out.step) == at and left_out.count >= 0
@@ -32,14 +32,11 @@ pub fn clean(lines: [Sample?]) -> Cleaned? {
 
   // Nobody loses the bottom of a cast to cleaning.
   claim if result is some(cleaned) {
-    every line in lines {
-      if line is some(sent) and not is_air(sent) {
-        sent.pressure <= cleaned.profile.bottom().pressure
-      }
+    every sent in measured {
+      if not is_air(sent) { sent.pressure <= cleaned.profile.bottom().pressure }
     }
   }
 
-  measured = lines.filter_map(line => line)
   in_water = measured.filter(sample => sample.is_in_water())
   downcast = in_water[..upcast_start(in_water)]
   soaked = downcast[soak_end(downcast)..]
@@ -54,7 +51,7 @@ pub fn clean(lines: [Sample?]) -> Cleaned? {
   prove kept.has(bottom)  // The last sample is never a spike.
 
   left_out: List<LeftOut> = [
-    LeftOut { step: :bad, count: lines.size - measured.size },
+    LeftOut { step: :bad, count: bad },
     LeftOut { step: :air, count: measured.size - in_water.size },
     LeftOut { step: :upcast, count: in_water.size - downcast.size },
     LeftOut { step: :soak, count: downcast.size - soaked.size },

@@ -45,7 +45,7 @@ fn plainly_cleaned(sent: [Sample?]) -> List<Line> {
 fn expect_plain_answer(sent: [Sample?]) {
   lines = plainly_cleaned(sent)
   kept = lines.filter(line => line.step is none).filter_map(line => line.sample)
-  cleaned = clean(sent) else {
+  cleaned = clean(sent.filter_map(line => line), sent.count(line => line is none)) else {
     expect kept.is_empty()
     return
   }
@@ -86,7 +86,7 @@ test "cleaning agrees with the plain version on every short way down" {
 }
 
 fn kept_pressures(lines: Str) -> Text {
-  cleaned = clean(lines.words().map(line => some(Sample.parse(line)))) else return ""
+  cleaned = clean(lines.words().map(line => Sample.parse(line)), 0) else return ""
   cleaned.profile.samples.map(sample => sample.pressure.text().without_trailing_zeros()).join(" ")
 }
 

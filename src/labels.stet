@@ -118,8 +118,9 @@ fn is_other(name: Str, number: Int) -> Bool {
 const alphanumeric = ascii_set_where(c => c is 'a'..='z' | '0'..='9')
 
 // If the words begin with the noun, returns what stands in its number's place, and the words after
-// that. It's "7b" in "cast 7b", and "8" in "cast no. 8" or "cast_8.csv".
-fn name_after(noun: Str, words: [Text]) -> (Str, [Text])? {
+// that. It's "7b" in "cast 7b", and "8" in "cast no. 8" or "cast_8.csv". It's inline because it's
+// asked of every word, and few begin with the noun.
+inline fn name_after(noun: Str, words: [Text]) -> (Str, [Text])? {
   joined = without_fillers(try after_noun(words[0], noun))
   if not joined.is_empty() {
     return (joined[..joined.bytes.skip(0, alphanumeric)], words[1..])

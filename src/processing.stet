@@ -63,8 +63,7 @@ pub fn profile(cast: Cast) -> Profile fails Hold {
 
   claim never (fails Hold.nothing_kept)
 
-  lines = lines_of_cast(cast, :holds_cast)
-  profiles.stitch(lines.filter_map(line => line)) else fail Hold.no_samples
+  profiles.stitch(lines_of_cast(cast, :holds_cast).samples) else fail Hold.no_samples
 }
 
 pub fn cleaned(cast: Cast) -> Cleaned fails Hold {
@@ -116,40 +115,44 @@ pub fn cleaned(cast: Cast) -> Cleaned fails Hold {
   }
 
   lines = lines_of_cast(cast, :is_left_out)
-  if lines.is_empty() { fail Hold.no_samples }
-  cleaning.clean(lines) else fail Hold.nothing_kept
+  if lines.samples.is_empty() and lines.bad == 0 { fail Hold.no_samples }
+  cleaning.clean(lines.samples, lines.bad) else fail Hold.nothing_kept
 }
 
 // What becomes of a line that has three columns, but a bad value in one of them.
 type BadValue = holds_cast | is_left_out
 
-// Returns each line's sample in the order that they were sent, or none for one that's left out.
-fn lines_of_cast(cast: Cast, bad_value: BadValue) -> List<Sample?> fails Hold {
+// The samples in the order that they were sent, and how many lines were left out as bad.
+data Lines { samples: List<Sample>, bad: Size }
+
+fn lines_of_cast(cast: Cast, bad_value: BadValue) -> Lines fails Hold {
   ordered = distinct_parts(cast)
-  var lines = List<Sample?>()
+  var samples = List<Sample>(), bad: Size = 0
   for at, part in ordered {
-    invariant lines.size == line_count(ordered[..at])
-    invariant every line in lines {
-      if line is some(sample) {
-        any done in cast.parts { has_sample(done, sample) }
-      }
+    invariant samples.size + bad == line_count(ordered[..at])
+    invariant every sample in samples {
+      any done in cast.parts { has_sample(done, sample) }
     }
 
     invariant every done in ordered[..at] {
-      every line in done.text.lines() { is_allowed(line, bad_value) and lines.has(sample_in(line)) }
+      every line in done.text.lines() {
+        is_allowed(line, bad_value) and if sample_in(line) is some(sent) { samples.has(sent) }
+      }
     }
 
-    lines += lines_of_part(part, bad_value)
+    lines = lines_of_part(part, bad_value)
+    bad += lines.bad
+    samples += lines.samples
   }
 
-  lines
+  Lines { samples, bad }
 }
 
-fn lines_of_part(part: Part, bad_value: BadValue) -> List<Sample?> fails Hold {
+fn lines_of_part(part: Part, bad_value: BadValue) -> Lines fails Hold {
   claim if succeeds {
-    result.size == part.text.lines().size and every i, line in part.text.lines() {
-      is_allowed(line, bad_value) and sample_in(line) == result[i]
-    }
+    result.samples == part.text.lines().filter_map(line => sample_in(line))
+      and result.samples.size + result.bad == part.text.lines().size
+      and every line in part.text.lines() { is_allowed(line, bad_value) }
   }
 
   claim if fails {
@@ -158,23 +161,24 @@ fn lines_of_part(part: Part, bad_value: BadValue) -> List<Sample?> fails Hold {
       and is_held_for(part, line, bad_value)
   }
 
-  var lines = List<Sample?>()
+  var samples = List<Sample>(), bad: Size = 0
   for index, line in part.text.lines() {
-    invariant lines.size == index
+    invariant samples == part.text.lines()[..index].filter_map(done => sample_in(done))
+    invariant samples.size + bad == index
 
     sample = Sample.parse(line) catch e {
       if bad_value is :holds_cast or e is :not_three_values {
         fail Hold.bad_sample(part.place.number, index + 1, e)
       }
 
-      lines.push(none)
+      bad += 1
       continue
     }
 
-    lines.push(sample)
+    samples.push(sample)
   }
 
-  lines
+  Lines { samples, bad }
 }
 
 // Returns the parts in order, if the cast is complete and no chunk stands in for two of them.
