@@ -1,91 +1,58 @@
 # casts
 
-Reassembles the oceanographic casts that a ship sent as small emails, and finds each one's
-mixed-layer depth. A cast with missing or conflicting parts is held for a later run, never guessed.
+A *cast* is one lowering of an instrument from a ship, which measures the sea's pressure,
+temperature and salinity on its way down. The *mixed layer* is the water at the top, which wind and
+waves have stirred to nearly one density.
 
-    stet build -o tmp/casts
-    tmp/casts read tmp/cruise example/monday.mbox
+A ship with a slow link sends each cast ashore as several small emails, its *parts*. This program
+puts the parts together into a *profile*, the samples in order of pressure, and reports how deep the
+mixed layer is. A cast with a missing or conflicting part is *held* for a later run, never guessed.
 
-That prints:
+## Daily use
+Build the program, and read each day's mailbox into the cruise's folder:
 
+    $ stet build -o tmp/casts
+    $ tmp/casts read tmp/cruise example/monday.mbox
     message 4 refused: cast 42 part 3 of 3: its checksum is wrong
     5 messages: 3 new parts, 1 duplicate, 1 refused, 0 unrelated
     cast 41: mixed-layer depth 39.654 m (+0.03 kg/m3 from 9.914 m); 6 samples, 1.982 to 59.479 m
     cast 42: held: missing parts 2-3 of 3
 
-Reading example/tuesday.mbox then finishes cast 42.
+Cast 41 is finished, and its profile is in tmp/cruise/profiles/41.csv. Its mixed layer ends at
+39.654 m, where the water is first 0.03 kg/m3 denser than at 9.914 m. Cast 42 waits for two parts,
+which come the next day:
+
+    $ tmp/casts read tmp/cruise example/tuesday.mbox
+    2 messages: 2 new parts, 0 duplicates, 0 refused, 0 unrelated
+    cast 42: mixed-layer depth 74.346 m (+0.03 kg/m3 from 9.914 m); 6 samples, 1.982 to 99.123 m
 
 | Command | What it does |
 |-|-|
-| `read FOLDER MAILBOX` | Reads an mbox file, or `-` for standard input. Reports on its casts, and on all that are held. |
-| `status FOLDER` | Reports on every cast, with another threshold if you like. |
-| `profile FOLDER CAST` | Prints one cast in the form of the saved profiles, and changes no file. If the cast is unknown or held, or its archive can't be read, it only gives the reason and exits with 2. |
-| `discard FOLDER CAST [--part K]` | Drops a held cast, or every copy of one of its parts, or a cast whose archive is lost. To end a conflict, discard the part and read a mailbox that has only the right copy. |
+| `read FOLDER MAILBOX` | It reads an mbox file, or `-` for standard input, and reports on the casts in it and on all that are held. |
+| `status FOLDER` | It reports on every cast. |
+| `profile FOLDER CAST` | It prints a cast's profile as CSV, or fails with the reason why there's none. |
+| `discard FOLDER CAST [--part K]` | It drops a held cast, or every copy of one of its parts. To end a conflict, discard the part and read a mailbox that has only the right copy. |
 
-Use one folder for each cruise. Held casts wait in its pending.json, which also lists the finished
-ones, so don't delete it. A finished cast's profile is in profiles/CAST.csv, and its parts are in
-archive/. If a run is cut short, run it again.
-
-In a folder that has a cast's archive but no pending.json, every command stops and changes nothing.
-Restore that file, or read the mail into a new folder.
-
-If a finished cast's archive is missing or damaged, `status` says so in that cast's place, reports
-the others and exits with 2. A `read` that mentions the cast stops. Restore the archive, or discard
-the whole cast, which drops its profile too, and read its mail afresh. No other finished cast can be
-discarded, unless `status` without `--clean` now calls it held.
-
+Every command takes `--threshold`, `--near-surface` and `--clean`, which only change what's printed.
 The lines about casts go to standard output, and the rest to standard error. The exit code is 0 even
 if casts are held or parts are refused, 2 if the command couldn't be carried out in full, and 3 if
-its report couldn't be written.
-
-## What the ship sends
-The subject has `cast 41` and `part 1 of 2`, in upper or lower case, among any other words that
-don't name another cast or part. Marks may come just before `cast` or `part`, as in
-`[EXTERNAL]Cast 41`. They may follow the cast's number or the total, if a space, the subject's end,
-`cast` or `part` comes next. So `cast 7b`, `cast 7.1`, `cast 7,8`, `cast 7(b)` and `cast -7` are
-refused. The chunk is in the plain text or in an attachment:
-
-    # lines=3 crc32=5b227f5b
-    2,18.42,35.61
-    10,18.31,35.61
-    20,18.30,35.61
-
-Each sample is pressure (dbar), temperature (°C, ITS-90) and practical salinity. The header gives the
-number of sample lines, and their CRC-32 (as in zlib) in hexadecimal, with each line ending in LF.
-The chunk ends at a blank line or one that begins with `--`. The text may be `format=flowed`.
-
-A message is refused if its subject, or one that it quotes, names another cast or part. `cast` and
-`part` count wherever no letter or digit comes just before them, so `forecast 8` names nothing. Any
-spaces and marks before the other number are passed over, as are the words `no`, `nr` and `number`,
-so `cast=8`, `Cast nr 8` and `CTD_cast_8.csv` all name cast 8. Any kind of space counts as a space.
-
-A quoted subject begins at a line that begins with `Subject:`. It runs on until a blank line, a
-chunk's header, or an unindented line that begins with one word and a colon, such as `Date:`.
+its report couldn't be written. If a run is cut short, run it again.
 
 ## The mixed-layer depth
-It's the depth of the first sample below the near-surface one whose potential density (EOS-80) is
-higher by at least `--threshold`, 0.03 kg/m3 by default. The near-surface sample is the deepest one
-down to `--near-surface`, 10 dbar by default. If either sample is lacking, the report says so and
-gives no depth. Nothing is interpolated. Depths are worked out for 45° of latitude, and are off by
-up to 0.3% elsewhere.
+The depth is that of the first sample below the near-surface one whose potential density (EOS-80) is
+higher by at least `--threshold`, 0.03 kg/m3 by default. Nothing is interpolated, and if either
+sample is lacking, the report says so and gives no depth.
 
-A sample with a pressure under 1 dbar and a salinity under 2 is in the air. It stays in the profile,
-but is never either of those two samples.
+The near-surface sample is the deepest one down to `--near-surface`, 10 dbar by default. With
+`--near-surface top`, it's each cast's own shallowest, however deep that is.
 
-With `--near-surface top`, which every command takes, each cast's near-surface sample is its own
-shallowest one in the water, however deep that is. That's the first row that `profile` prints with
-the same options, not counting readings in the air. So with `--clean`, it's the shallowest that's
-kept. The cast's line gives its depth after `from`, and nothing that's saved changes:
-
-    cast 1: mixed-layer depth 39.654 m (+0.03 kg/m3 from 11.897 m); 4 samples, 11.897 to 59.479 m
+A sample with a pressure under 1 dbar and a salinity under 2 is *in the air*. It stays in the
+profile, but is never either of those two samples.
 
 ## Cleaning
-Every command takes `--clean`, for casts that were sent raw. It only changes what's printed: saved
-profiles stay uncleaned, and a cast with a bad value stays held in the folder. To keep a cleaned
-profile, redirect `profile FOLDER CAST --clean` to a file.
-
-The lines are taken in order of part and line. Six steps leave samples out, each working on what the
-earlier ones left:
+A *raw* cast has all that the instrument recorded, including the way back up and the *soak*, a wait
+a little way down before it's raised to begin. `--clean` takes the lines in order of part and line,
+and leaves samples out in six steps, each working on what the earlier ones left:
 
 | Step | What it leaves out |
 |-|-|
@@ -103,132 +70,145 @@ A cast's line then describes the kept samples, and ends with what was left out:
 It gives two depths if the kept sample just above the depth's is more than 5 dbar shallower, since
 the layer may end anywhere between them.
 
-A cast is still held for a missing or conflicting part, two parts with the same samples or a line
-without exactly three columns, or if no sample is kept. `read --clean` reports the casts that its
-mailbox mentions, and those of the folder's held casts that are held even with cleaning.
+Saved profiles stay uncleaned, and a cast with a bad value stays held in the folder. To keep a
+cleaned profile, redirect `profile FOLDER CAST --clean` to a file.
+
+## The folder
+Use one folder for each cruise. Held casts wait in its pending.json, which also lists the finished
+ones. If that file is gone from a folder with a finished cast, every command stops and changes
+nothing. Restore its latest copy, or read the mail into a new folder.
+
+A finished cast's parts are in archive/. If its file there is missing or damaged, `status` says so,
+reports the other casts and exits with 2, and a `read` that mentions the cast stops. Restore the
+file, or discard the whole cast, which drops its profile too, and read its mail afresh.
+
+## What the ship sends
+The subject has `cast 41` and `part 1 of 2`, in upper or lower case, among any other words. A
+message is refused if its subject, or one that it quotes, names another cast or part. NOTES.md has
+the fine points. The part's *chunk* is in the plain text or in an attachment:
+
+    # lines=3 crc32=5b227f5b
+    2,18.42,35.61
+    10,18.31,35.61
+    20,18.30,35.61
+
+Each sample is pressure (dbar), temperature (°C, ITS-90) and practical salinity. The header gives
+the number of sample lines, and their CRC-32 (as in zlib) in hexadecimal, with each line ending in
+LF. The chunk ends at a blank line or one that begins with `--`.
 
 ## Limits
-- Attached emails aren't read, so a part that's forwarded as an attachment counts as missing. That's
-  any attachment of a `message/` type, or whose name ends in `.eml`, in upper or lower case.
-- A chunk that an earlier release filed under the wrong cast stays there. To be rid of any, read the
-  cruise's mail into a new folder.
-- Without `--clean`, an upcast is merged with the downcast by pressure, with no warning, which can
-  give a wrong depth.
-- With `--near-surface top`, a cast that begins below the mixed layer gets a depth that's too deep,
-  so look at the depth after `from`. A sun-warmed surface can give one that's too shallow.
+**A depth can be wrong, with no warning.**
+- A raw cast needs `--clean`, above all with `top`, which can otherwise measure from a reading taken
+  on the way down to the soak. Without it, the way up is merged with the way down, and one bad
+  reading near the surface can decide the depth.
+- `top` trusts the first sample even with `--clean`, so a pump that's just starting, or a sun-warmed
+  surface, gives too shallow a depth. A cast that begins below the mixed layer gets one that's too
+  deep, so look at the depth after `from`.
+- The fill value -9 passes for a real pressure. `top` measures from it, and `--clean` can take it
+  for the end of a soak.
+- A reading in the air from a wet or offset sensor may pass for water, and fresh water in the top 1
+  dbar is taken for air.
+- Depths assume sea water at 45° of latitude. They're off by up to 0.3% at other latitudes, and
+  about 3% too shallow in fresh water.
 
-Cleaning's rules are simple, and they miss:
-- **Spikes of two samples.** Each has a neighbor like itself, so both are kept, and can give a wrong
-  depth.
-- **A wild pressure that's in range.** If it's the greatest, it's taken for the bottom, and all that
-  follows goes as upcast. Otherwise a deep one makes the samples after it heave, until they pass it,
-  and a shallow one in the top 30 dbar can be taken for the end of a soak.
-- **A cast sent from the bottom up.** Only its first sample is kept, and the rest go as upcast.
-- **A soak with no rise after it.** Its samples are kept, so set `--near-surface` to a pressure
-  below it, and not to `top`.
+**Cleaning's rules are simple.**
+- A roll of the ship that lifts the instrument 3 dbar in the top 30 dbar is taken for a soak, and
+  all before it goes.
+- A soak deeper than 30 dbar is kept, and the real way down to that depth goes as heave.
+- A soak with no rise after it is kept, so set `--near-surface` to a pressure below it, not to
+  `top`.
+- A spike of two samples is kept.
+- A wild pressure that's in range is believed. A deep one makes the samples after it upcast or
+  heave, and a shallow one can be taken for the end of a soak.
+- Of a cast that's sent from the bottom up, only the first sample is kept.
 
-These faults are caught only by simple rules:
-- **Another cast or part that's named in some other way** isn't noticed, so its chunk is believed.
-  That goes for `casts 7 and 8`, `8th cast`, `CTDcast 8`, `cast VIII`, `station 8` and other
-  languages, and for a name in the message's text or an attachment's name. With no space before it,
-  a number ends at the next mark, so `cast_7-8` only names cast 7.
-- **Another cast's message that's quoted in some other way** isn't noticed either: under
-  `> Subject:`, `Betreff:` or an indented `Subject:`, or with no subject. Nor is a name that's
-  wrapped inside a word, or in HTML, or that comes after the subject is taken to end, as on a line
-  that begins `Fwd:cast 8`.
-- **An email that's attached in some other way,** say as mail.txt or mail.mbox, isn't known for one.
-  It's searched like any file, so its chunk is believed unless its subject names another cast or
-  part. And if a message is cut short inside an attached email, the next one may go unnoticed.
-- **A part that's sent under a wrong number** holds its cast if two parts then have identical sample
-  lines, or conflict. The checksum doesn't cover the subject, so any other chunk in a part's place
-  is believed, even one that only differs from another part in its spacing.
-- **A reading in the air** is known only by a pressure under 1 dbar together with a salinity under
-  2. One from a wet or offset sensor may pass for water, and fresh water in the top 1 dbar is taken
-  for air.
-- **A deleted pending.json** is noticed only if the folder has a cast's archive. Until a cast has
-  been finished, the folder looks like a new cruise, and its held parts are lost without a word.
+**A good part can be refused, however often it's sent.** That happens if:
+- A sample line has a byte that isn't UTF-8, or begins with dashes for a bad value, as `--,--,--`
+  does.
+- The message's HTML version quotes its subject with a tag just after it, as in `part 1 of 2<br>`.
+- Its attachment ends in Ctrl-Z, or is padded with NULs.
+- It's `format=flowed` text in which a space was added before the header line, or the spaces at the
+  ends of lines were trimmed.
+
+**A part can be passed over,** perhaps with `unrelated` in the summary as the only sign.
+- Attached emails aren't read, so don't forward a part as an attachment. A message that's cut short
+  inside one can hide the next message.
+- So can an unrelated multipart message, if its `Content-Length` covers the next one, or if
+  mailboxes were joined there without a line ending or with a byte order mark.
+
+**A wrong chunk can be believed,** since the checksum doesn't cover the subject.
+- Casts are known by number alone. If the numbers begin again at each station, different stations'
+  parts are put together, and `cast 7 b` is taken for cast 7.
+- Deleted mail is still read until your mail program compacts the mailbox.
+- A part that's sent under a wrong number is noticed only if two parts then conflict, or have
+  identical lines.
+- Another cast isn't noticed if it's named as in `casts 7 and 8`, quoted as in `> Subject:`, or
+  attached as in mail.txt.
+- A chunk that an earlier release filed under the wrong cast stays there, until you read the mail
+  into a new folder.
+
+**The folder is trusted.**
+- An older copy of pending.json forgets what came since. The next `read` can then remove a finished
+  cast's profile, or replace it with another version and report no conflict.
+- Deleting pending.json before any cast is finished loses the held parts without a word.
+- Another cruise's archive of the same number is believed, as is an edit that only renumbers parts
+  or removes a held one.
+- A `read` removes a held cast's file from profiles/ even if you put it there, so keep cleaned
+  profiles elsewhere.
 
 ## What's proved, and what's tested
-The proofs begin after the mail has been read, and end before anything is printed. Only tested:
-- **Reading the mail:** which cast and part a message is, whether it names or quotes another, which
-  attachments are emails, decoding its text, and finding its chunks and their headers' numbers. A
-  chunk that's filed under the wrong cast passes every proof below.
-- **The numbers:** reading a sample line, and the formulas for depth and density. Density is tested
-  against UNESCO's check values.
-- **The options and the output:** reading the options and acting on them, the CSV, and all that's
-  printed. That includes which casts are listed, and which reason or line is named if there are
-  several.
+The proofs begin after the mail has been read, and end before anything is printed. So it's only
+tested which cast and part a message is taken for, and which chunks are found in it. A chunk that's
+filed under the wrong cast passes every proof. Reading the options and the numbers, the formulas for
+depth and density, and all that's printed are only tested too, density against UNESCO's check
+values.
 
-**Parts.** It's proved that:
+**Of parts and casts,** it's proved that:
 - A chunk is accepted exactly when its decoded text has the line count and checksum in its header.
-  It's then added, unchanged, to the cast that its message was taken to name.
-- An identical copy adds nothing.
-- No space is taken off a chunk that passes as it came. Taking the added spaces off other flowed
-  text is only tested.
+  It's then added unchanged, and an identical copy adds nothing.
+- A cast only gets a profile, even with `--clean`, if each part from 1 to n is there in exactly one
+  version, they all agree on n, and no two have identical lines, unless they're empty.
+- Without `--clean`, such a cast is held only if it has no lines, or one that isn't a sample.
+- No line is a sample if a number in it reads as -9.991e-29 to -9.989e-29, Sea-Bird's flag for a bad
+  value, and no other line is read as flagged.
+- The lists of missing parts, conflicting parts and totals are exactly right. What n is taken to be
+  before any part is accepted is only tested.
 
-**Held casts.** Here a part is one that was accepted, and n is the total that those parts give. It's
-proved that:
-- A cast only gets a profile if it's complete, even with `--clean`. That means that each part from 1
-  to n is there in exactly one version, and they all agree on n.
-- No cast gets a profile if two of its parts have identical lines, unless they're empty.
-- Without `--clean`, no cast gets a profile if any number in it reads as -9.991e-29 to -9.989e-29,
-  the bad-value flag. With `--clean`, no such line is kept. A line with no such number is never read
-  as flagged. The flag's spellings are only tested.
-- Without `--clean`, a complete cast is only held for two parts with the same lines, for a line that
-  isn't a sample, or for having no lines.
-- The lists of missing parts, conflicting parts and totals are exactly right, in order and with none
-  twice. An incomplete cast is always given a reason.
-
-Only tested: what n is taken to be while a cast has no accepted part.
-
-**Profiles.** It's proved that:
+**Of profiles and depths,** it's proved that:
 - A profile is in strictly increasing pressure, and each of its samples is a line of one of the
-  cast's parts. Without `--clean`, every line of every part has its pressure in the profile.
-- At a repeated pressure, the first sample is kept. That the samples are taken in order of part and
-  line is only tested.
-- The mixed-layer depth is that of the first sample in the water that's below the near-surface one
-  and past the threshold. It lies between the top and the bottom of the profile.
-- The near-surface sample is the deepest one in the water down to `--near-surface`, or with `top`,
-  the shallowest. It's never one that the rule above puts in the air.
-- With `top`, a profile that has a sample in the water only goes without a depth if no later one in
-  the water is dense enough.
+  cast's parts.
+- Without `--clean`, every line has its pressure in the profile, and at a repeated pressure the
+  first sample is kept. That the lines are taken in order of part and line is only tested.
+- The near-surface sample and the depth's sample are the ones described above, and the depth lies
+  between the top and the bottom of the profile. There's no depth only if one of them is lacking.
 
-**Cleaning.** It's proved that:
-- A complete cast is cleaned unless two parts have the same lines, a line doesn't have exactly three
-  columns, or every line is bad or in the air.
-- No kept sample is changed or in the air. The kept samples and the six counts add up to the number
-  of lines.
-- Of the lines that aren't bad or in the air, one with the greatest pressure is always kept.
+**Of cleaning,** it's proved that:
+- A cast whose parts pass the rule above is held only if a line doesn't have exactly three columns,
+  or every line is bad or in the air.
+- No kept sample is in the air, and the kept samples and the six counts add up to the number of
+  lines. Of the lines that aren't bad or in the air, one with the greatest pressure is always kept.
 - Each of `upcast`, `soak`, `heave` and `spike`, on its own, picks just the samples that the table
-  says.
-- A gap, which gets two depths, is found exactly when the kept sample just above the depth's is more
-  than 5 dbar shallower.
+  says, and the rule for two depths finds just the gaps of more than 5 dbar.
 
-Only tested, against a plain version: that the lines are taken in order, that all six steps are
-applied in turn and nothing else is left out, and that each count goes with the right step.
+It's only tested, against a plain version, that the steps are applied in turn, that nothing else is
+left out, and that each count goes with the right step.
 
-**The folder.** It's proved that:
+**Of the folder,** it's proved that:
 - A cast is only recorded as finished if it's complete, and its archive and its own profile have
-  been saved.
+  been saved. Its profile is removed before it's recorded as held.
 - A `read` that succeeds keeps every part that was there before, and every part that it gathered
   from the mailbox. That none is dropped while the messages are gathered is only tested.
 - A `discard` drops no parts but those that it was asked to. It only drops a finished cast if its
   archive was found to be lost, or gives no profile by today's rules.
-- Once `status` has opened the folder, it makes a report even if an archive can't be read. That the
-  report has every other cast is only tested.
-- An archive is only saved after pending.json has been found or saved.
-- A cast's profile is removed before pending.json records the cast as held.
-- `profile` only reads, locks and syncs files.
+- An archive that can't be read doesn't stop `status`, and `profile` changes no file.
 
-These proofs are about one run, and stop at the calls that read, save and remove files. Only tested:
-- The folder ends the same with or without `--clean` or `top`, and whatever the order of the mail
-  and of the days.
-- Saved files read back the same.
-- A discarded cast's profile is removed, and a deleted one is written again.
-- Which archives count as lost, and that a folder which has lost pending.json is refused.
-- Crashes, power cuts, a failing disk and two runs at once.
+Those proofs are about one run, and stop at the calls that read, save and remove files. It's only
+tested that saved files read back the same, that lost ones are noticed, and that the options and the
+order of the mail make no difference to the folder. So is what happens in a crash or a power cut, on
+a failing disk, and with two runs at once. Each saved part's checksum is checked whenever it's read
+back, as are an archive's number and that it's a whole cast.
 
-**Checked whenever it's read back:** that each saved part matches its checksum, and that an archive
-is a whole cast and doesn't have another cast's number. That doesn't notice an archive of the same
-number from another cruise, an edit that only renumbers parts or removes a held one, or a
-pending.json that has lost some of its casts, as an older copy has.
+## Working on the code
+`stet prove --thorough` runs the proofs, and `stet test --thorough --scripts` the tests. Start at
+src/main.stet, and read each module's first line for its job. The tests of whole commands are in
+src/scenes/, by topic, and src/ship.tests writes their mail.

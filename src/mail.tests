@@ -24,7 +24,7 @@ test "other mail is unrelated, unless it has a chunk" {
   expect read(ship.section(chunk_text, headers: ["From: ship"])) == :unlabeled("")
 }
 
-test "what README.md says isn't noticed leaves a part accepted" {
+test "what README.md and NOTES.md say isn't noticed leaves a part accepted" {
   quoted = each(
     "Subject: casts 42 and 8",
     "Subject: 8th cast",
