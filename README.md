@@ -183,7 +183,7 @@ values.
   between the top and the bottom of the profile. There's no depth only if one of them is lacking.
 
 **Of cleaning,** it's proved that:
-- A cast whose parts pass the rule above is held only if a line doesn't have exactly three columns,
+- A complete cast with no two parts alike is held only if a line doesn't have exactly three columns,
   or every line is bad or in the air.
 - No kept sample is in the air, and the kept samples and the six counts add up to the number of
   lines. Of the lines that aren't bad or in the air, one with the greatest pressure is always kept.

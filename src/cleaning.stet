@@ -46,9 +46,11 @@ pub fn clean(measured: [Sample], bad: Size) -> Cleaned? {
 
   // The first sample at the greatest pressure ends the downcast, and no later step leaves it out.
   spec bottom = downcast[downcast.size - 1]
+
+  // A soak ends no later than that sample, and no earlier one is as deep.
   prove soaked[soaked.size - 1] == bottom and is_deepest_yet(soaked, soaked.size - 1)
-  prove descending[descending.size - 1] == bottom
-  prove kept.has(bottom)  // The last sample is never a spike.
+  prove descending[descending.size - 1] == bottom  // So it isn't heave.
+  prove kept.has(bottom)                           // The last sample is never a spike.
 
   left_out: List<LeftOut> = [
     LeftOut { step: :bad, count: bad },
